@@ -1,0 +1,26 @@
+// The words of both languages, and the things that can be said with them.
+
+pub table Word | keldic: Str | oluan: Str {
+  we           | "vesk"      | ""  // Oluan has no plain "we". Its two words are marks.
+  your         | "durn"      | "eo"
+  this         | "tek"       | "ine"
+  good         | "gorm"      | "meli"
+  daughter     | "skelda"    | "liwa"
+  day          | "jarn"      | "ailo"
+  home         | "torv"      | "omale"
+  soup         | "brusk"     | "suleo"
+  wait_for     | "hald"      | "tamei"
+  cook         | "murd"      | "pumo"
+  go           | "strem"     | "wela"
+}
+
+// What a sentence says in either language, before any distinction is marked. A phrase lists its
+// words in English order, with the noun last.
+pub table Gist | english: Str | subject: [Word] | verb: Word | object: [Word]
+    | is_fact: Bool = true {
+  good_soup | "Your daughter cooks good soup." | [:your, :daughter] | :cook     | [:good, :soup]
+  long_wait | "We have waited for this day."   | [:we]              | :wait_for | [:this, :day]
+  go_home   | "Let us go home."                | [:we]              | :go       | [:home] | false
+}
+
+pub fn Gist.has_we(self) -> Bool { @subject.has(:we) or @object.has(:we) }
