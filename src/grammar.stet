@@ -51,6 +51,10 @@ pub fn Sentence.of(language: Language, gist: Gist, marks: [Mark]) -> Sentence? {
   Sentence { language, gist, marks }
 }
 
+pub fn Sentence.mark(self, distinction: Distinction) -> Mark? {
+  @marks.first_where(mark => mark.distinction == distinction)
+}
+
 // The two grammars again, in the spec's words, and without the help of `required`.
 pub proof fn nothing_is_left_open(sentence: Sentence) {
   claim sentence.marks.count(mark => mark is :seen | :heard)
