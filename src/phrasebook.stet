@@ -2,6 +2,7 @@
 
 pub table Word | keldic: Str | oluan: Str {
   we           | "vesk"      | ""  // Oluan has no plain "we". Its two words are marks.
+  my           | "egn"       | "au"
   your         | "durn"      | "eo"
   this         | "tek"       | "ine"
   good         | "gorm"      | "meli"
@@ -12,15 +13,22 @@ pub table Word | keldic: Str | oluan: Str {
   wait_for     | "hald"      | "tamei"
   cook         | "murd"      | "pumo"
   go           | "strem"     | "wela"
+  boy          | "knut"      | "kiano"
+  change       | "vrang"     | "fulia"
+  difficult    | "knorr"     | "hakale"
+  family       | "hask"      | "ainu"
+  be           | "er"        | "ia"
 }
 
 // What a sentence says in either language, before any distinction is marked. A phrase lists its
 // words in English order, with the noun last.
 pub table Gist | english: Str | subject: [Word] | verb: Word | object: [Word]
     | is_fact: Bool = true {
-  good_soup | "Your daughter cooks good soup." | [:your, :daughter] | :cook     | [:good, :soup]
-  long_wait | "We have waited for this day."   | [:we]              | :wait_for | [:this, :day]
-  go_home   | "Let us go home."                | [:we]              | :go       | [:home] | false
+  good_soup        | "Your daughter cooks good soup."    | [:your, :daughter] | :cook     | [:good, :soup]
+  long_wait        | "We have waited for this day."      | [:we]              | :wait_for | [:this, :day]
+  go_home          | "Let us go home."                   | [:we]              | :go       | [:home] | false
+  changed_daughter | "Your boy has changed my daughter." | [:your, :boy]      | :change   | [:my, :daughter]
+  difficult_family | "We are a difficult family."        | [:we]              | :be       | [:difficult, :family]
 }
 
 pub fn Gist.has_we(self) -> Bool { @subject.has(:we) or @object.has(:we) }

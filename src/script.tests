@@ -1,0 +1,84 @@
+import ./grammar { Draft }
+
+fn translations(draft: Draft) -> List<Sentence> {
+  gap = draft.next_gap() else return [draft.finish()]
+  gap.marks().flat_map(mark => {
+    var filled = copy draft
+    filled.fill(mark)
+    translations(filled)
+  })
+}
+
+fn translations_of(line: Line) -> List<Sentence> { translations(Draft(sentence_for(line))) }
+
+// Every line that some choice of translations leads to.
+fn reachable_lines() -> List<Line> {
+  var lines: List<Line> = [first_line()], at = 0
+  while at < lines.size {
+    for heard in translations_of(lines[at]) {
+      if line_after(heard) is some(next) { lines.push_unique(next) }
+    }
+
+    at += 1
+  }
+
+  lines
+}
+
+fn gists_in_order() -> List<Gist> {
+  scenes.flat_map(scene => scene.remarks.map(remark => remark.gist))
+}
+
+test "every gist is one remark, which can be reached and is made to the other family" {
+  lines = reachable_lines()
+  for gist in Gist.all {
+    expect gists_in_order().count(other => other == gist) == 1
+    expect lines.any(line => line.gist == gist)
+    expect remark_for(gist).speaker.family != remark_for(gist).listener.family
+  }
+}
+
+test "a remark has a reading for every mark of every gap, or else a plain response" {
+  for line in reachable_lines() {
+    remark = remark_for(line.gist)
+    gaps = sentence_for(line).gaps()
+    expect remark.readings.map(reading => reading.mark) == gaps.flat_map(gap => gap.marks())
+    expect (remark.plain_response is not none) == gaps.is_empty()
+  }
+}
+
+test "no two readings share a hint, an answer or a reaction" {
+  texts = Gist.all.flat_map(gist => remark_for(gist).readings).flat_map(reading => {
+    [reading.if_meant.hint, reading.if_meant.answer, reading.if_heard.reaction]
+  })
+
+  expect Set.of(texts).size == texts.size
+}
+
+test "a translation gets at most one reply, from its listener to its speaker" {
+  for heard in reachable_lines().flat_map(line => translations_of(line)) {
+    replies = responses_to(heard).filter_map(response => response.reply)
+    expect replies.size <= 1
+    for reply in replies {
+      expect remark_for(reply.gist).speaker == remark_for(heard.gist).listener
+      expect remark_for(reply.gist).listener == remark_for(heard.gist).speaker
+    }
+  }
+}
+
+test "the talk only moves forward, and only ends in the last scene" {
+  order = gists_in_order()
+  for heard in reachable_lines().flat_map(line => translations_of(line)) {
+    at = order.find(heard.gist) else panic("not in a scene")
+    if line_after(heard) is some(next) {
+      expect order[at + 1..].has(next.gist)
+    } else {
+      expect scene_index(heard.gist) == scenes.size - 1
+    }
+  }
+}
+
+test "Hedda's reply depends on how she hears of the soup" {
+  replies = translations_of(first_line()).map(heard => (heard.marks[0], line_after(heard)?.gist))
+  expect replies == [(:seen, :changed_daughter), (:heard, :long_wait)]
+}
