@@ -82,14 +82,14 @@ pub fn Draft.new(original: Sentence) -> Draft {
 pub fn Draft.next_gap(self) -> Distinction? { @original.gaps().get(@marks.size) }
 
 pub fn Draft.fill(edit self, mark: Mark) {
-  require @next_gap() == mark.distinction
+  proved require @next_gap() == mark.distinction
   claim @marks == old @marks + [mark] and @original == old @original
 
   @marks.push(mark)
 }
 
 pub fn Draft.finish(self) -> Sentence {
-  require @next_gap() is none
+  proved require @next_gap() is none
   claim result.language != @original.language
   claim result.gist == @original.gist and result.marks == @marks
 

@@ -1,0 +1,76 @@
+// The interpreting of one remark: the player fills its gaps, and then it's delivered.
+import ./grammar { Distinction, Draft, Mark, Sentence }
+import ./script
+import ./secret { DayNumber, Secret }
+import ./story { Intent, Line, Remark }
+
+pub type Turn {
+  pub readonly day: DayNumber,
+  pub readonly line: Line,
+  pub readonly draft: Draft,
+  pub readonly asked: List<Distinction> = [],
+}
+  claim @draft.original.gist == @line.gist and @draft.original.marks == @line.marks
+  claim every gap in @asked { @draft.marks.has(Secret.of(@day, @line.gist, gap).mark) }
+
+pub fn Turn.new(day: DayNumber, line: Line) -> Turn {
+  claim result.day == day and result.line == line
+  claim result.draft.marks.is_empty() and result.asked.is_empty()
+
+  Turn { day, line, draft: Draft(script.sentence_for(line)) }
+}
+
+pub fn Turn.remark(self) -> Remark { script.remark_for(@line.gist) }
+
+pub fn Turn.hint(self, gap: Distinction) -> Text? {
+  secret = Secret.of(@day, @line.gist, gap)
+  if secret.is_hinted { @remark().reading(secret.mark).if_meant.hint } else { none }
+}
+
+// Fills the next gap with the player's own choice.
+pub fn Turn.supply(edit self, mark: Mark) {
+  proved require @draft.next_gap() == mark.distinction
+  claim @draft.marks == old @draft.marks + [mark] and @asked == old @asked
+  claim @day == old @day and @line == old @line
+
+  @draft.fill(mark)
+}
+
+// Fills the next gap by asking the speaker, and returns what they had in mind.
+pub fn Turn.ask(edit self, gap: Distinction) -> Intent {
+  proved require @draft.next_gap() == gap
+  claim @draft.marks == old @draft.marks + [Secret.of(@day, @line.gist, gap).mark]
+  claim @asked == old @asked + [gap]
+  claim @day == old @day and @line == old @line
+
+  meant = Secret.of(@day, @line.gist, gap).mark
+  @draft.fill(meant)
+  @asked.push(gap)
+  @remark().reading(meant).if_meant
+}
+
+// A remark that has been delivered.
+pub type Exchange {
+  pub readonly day: DayNumber,
+  pub readonly line: Line,
+  pub readonly said: Sentence,
+  pub readonly heard: Sentence,
+  pub readonly asked: List<Distinction>,
+}
+  claim @said.gist == @line.gist and @said.marks == @line.marks
+  claim @heard.gist == @said.gist and @heard.language != @said.language
+  claim every gap in @asked { @heard.marks.has(Secret.of(@day, @line.gist, gap).mark) }
+
+pub fn Turn.finish(self) -> Exchange {
+  proved require @draft.next_gap() is none
+  claim result.heard.marks == @draft.marks and result.asked == @asked
+  claim result.day == @day and result.line == @line
+
+  Exchange { day: @day, line: @line, said: @draft.original, heard: @draft.finish(), asked: @asked }
+}
+
+pub fn Exchange.remark(self) -> Remark { script.remark_for(@heard.gist) }
+
+pub fn Exchange.meant(self, gap: Distinction) -> Mark { Secret.of(@day, @line.gist, gap).mark }
+
+pub fn Exchange.intent(self, gap: Distinction) -> Intent { @remark().reading(@meant(gap)).if_meant }

@@ -1,0 +1,32 @@
+const long_wait = Line { gist: :long_wait, marks: [:seen], memory: "" }
+
+test "what the player supplies is heard, whatever was meant" (day: DayNumber) {
+  var turn = Turn(day, long_wait)
+  turn.supply(:down)
+  turn.supply(:inclusive)
+  exchange = turn.finish()
+  expect exchange.said.marks == [:seen]
+  expect exchange.heard.marks == [:down, :inclusive]
+  expect exchange.asked.is_empty()
+}
+
+test "a question fills just its own gap, with what was meant" (day: DayNumber) {
+  var turn = Turn(day, long_wait)
+  intent = turn.ask(:rank)
+  turn.supply(:exclusive)
+  exchange = turn.finish()
+  expect exchange.heard.marks == [exchange.meant(:rank), :exclusive]
+  expect exchange.asked == [:rank]
+  expect exchange.intent(:rank) == intent
+}
+
+test "a hint agrees with the answer that a question would get" (day: DayNumber) {
+  for scene in script.scenes {
+    var turn = Turn(day, scene.opening)
+    while turn.draft.next_gap() is some(gap) {
+      hint = turn.hint(gap)
+      intent = turn.ask(gap)
+      expect hint is none or hint == intent.hint
+    }
+  }
+}
