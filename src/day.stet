@@ -1,0 +1,58 @@
+// The conversation so far, and what it has done to each family's goodwill.
+import ./grammar { Sentence }
+import ./script
+import ./secret { DayNumber }
+import ./story { Family, Line }
+import ./turn { Exchange }
+
+pub type Day { pub readonly number: DayNumber, pub readonly exchanges: List<Exchange> = [] }
+  claim every exchange in @exchanges { exchange.day == @number }
+  // Each remark follows from the translation before it, and from nothing else.
+  claim every at in 1..@exchanges.size {
+    script.line_after(@exchanges[at - 1].heard) == @exchanges[at].line
+  }
+
+pub fn Day.new(number: DayNumber) -> Day { Day { number } }
+
+// What's said next, or none if the day is over.
+pub fn Day.next_line(self) -> Line? {
+  last = @exchanges.last() else return script.first_line()
+  script.line_after(last.heard)
+}
+
+pub fn Day.record(edit self, exchange: Exchange) {
+  proved require @next_line() == exchange.line and exchange.day == @number
+  claim @exchanges == old @exchanges + [exchange] and @number == old @number
+
+  @exchanges.push(exchange)
+}
+
+pub fn Day.goodwill(self, family: Family) -> Int {
+  @exchanges.sum(exchange => goodwill_from(exchange, family))
+}
+
+// The listeners are moved by the translation, and the speakers by the questions they were asked.
+pub fn goodwill_from(exchange: Exchange, family: Family) -> Int {
+  if family.language == exchange.heard.language { return warmth_of(exchange.heard) }
+  0 - exchange.asked.sum(gap => exchange.intent(gap).awkwardness)
+}
+
+fn warmth_of(heard: Sentence) -> Int { script.responses_to(heard).sum(response => response.warmth) }
+
+// The listeners remember the translation, and the speakers what they said and meant.
+pub fn memories_of(exchange: Exchange, family: Family) -> List<Text> {
+  if family.language == exchange.heard.language { return memories_of_hearing(exchange.heard) }
+  [exchange.line.memory] + exchange.said.gaps().map(gap => exchange.intent(gap).memory)
+}
+
+fn memories_of_hearing(heard: Sentence) -> List<Text> {
+  script.responses_to(heard).map(response => response.memory)
+}
+
+// The two exchanges may differ in their originals, in what was meant and in what was asked.
+pub proof fn only_the_translation_reaches_listeners(a: Exchange, b: Exchange, listeners: Family) {
+  require a.heard == b.heard and listeners.language == a.heard.language
+
+  claim goodwill_from(a, listeners) == goodwill_from(b, listeners)
+  claim memories_of(a, listeners) == memories_of(b, listeners)
+}
