@@ -37,7 +37,9 @@ pub fn goodwill_from(exchange: Exchange, family: Family) -> Int {
   0 - exchange.asked.sum(gap => exchange.intent(gap).awkwardness)
 }
 
-fn warmth_of(heard: Sentence) -> Int { script.responses_to(heard).sum(response => response.warmth) }
+pub fn warmth_of(heard: Sentence) -> Int {
+  script.responses_to(heard).sum(response => response.warmth)
+}
 
 // The listeners remember the translation, and the speakers what they said and meant.
 pub fn memories_of(exchange: Exchange, family: Family) -> List<Text> {

@@ -1,0 +1,40 @@
+// Reads what the player types at a gap.
+import ./grammar { Distinction, Mark }
+import ./wording
+
+pub type Command = supply(Mark) | ask | help | quit
+
+// The choices that are listed for a gap, which the player may also give by number.
+pub fn menu(gap: Distinction) -> List<Command> {
+  gap.marks().map(mark => Command.supply(mark)) + [Command.ask]
+}
+
+pub fn Command.keyword(self) -> Str {
+  match self {
+    :supply(mark) => wording.keyword(mark)
+    :ask => "ask"
+    :help => "help"
+    :quit => "quit"
+  }
+}
+
+pub fn parse(typed: [u8], gap: Distinction) -> Command? {
+  claim if result is some(:supply(mark)) { mark.distinction == gap }
+
+  word = typed.trim().lower_ascii()
+  for at, choice in menu(gap) {
+    if word == choice.keyword().bytes or word == "{at + 1}".bytes { return choice }
+  }
+
+  [Command.help, Command.quit].first_where(choice => word == choice.keyword().bytes)
+}
+
+expect parse("seen", :evidence) == :supply(:seen)
+expect parse("  Narrow\t", :clusivity) == :supply(:exclusive)
+expect parse("3", :rank) == :supply(:down)
+expect parse("3", :evidence) == :ask
+expect parse("QUIT", :rank) == :quit
+
+test "anything else is refused, even a mark for another gap" {
+  expect parse(each("", "0", "5", "-1", "seen", "up down", "99999999999999999999"), :rank) is none
+}

@@ -1,0 +1,165 @@
+// Plays a day with the person at the terminal.
+import io
+import ./command
+import ./day { Day }
+import ./grammar { Distinction, Sentence }
+import ./page
+import ./script
+import ./secret { DayNumber }
+import ./speech
+import ./story { Awkwardness, Intent, Line }
+import ./turn { Turn }
+import ./wording
+
+const introduction = """
+  Runa Dorvik is marrying Teo Amalu. They courted in a third language, and have
+  just gone to look for a lost suitcase. That leaves you, the only one at the
+  airport who speaks both Keldic and Oluan.
+
+  The Dorviks, from the mountains, speak Keldic. They are Runa's mother Hedda, a
+  retired magistrate, her father Bram, and her great-uncle Osk.
+
+  The Amalus, from the islands, speak Oluan. They are Teo's grandmother Ioma,
+  his father Pelo, a ferry captain, and his sister Sefi, who is twelve.
+  """
+
+const help = """
+  Keldic can't state a fact without saying whether it was seen or only heard.
+  The Dorviks take what was seen as sworn testimony. They find hearsay modest,
+  unless it's used to accuse someone.
+
+  Oluan can't say anything without speaking up, level or down. Up honors, level
+  befriends, and down is for children. Its "we" is either wide, with the
+  listener, or narrow, without.
+
+  Fill each gap by typing a word or its number. A speaker's manner may hint at
+  what they mean. You can ask, and be told the truth, but they may resent it.
+  Try to bring the families together without putting words in their mouths. Type
+  help to see this again, or quit to end the day early.
+  """
+
+// Returns the day as far as it got.
+pub fn run(number: DayNumber, edit input: io.Reader) -> Day {
+  page.heading("Interpreting at Arrivals, day {number}")
+  page.paragraph(introduction)
+  page.paragraph(help)
+
+  var today = Day(number)
+  while today.next_line() is some(line) {
+    var turn = Turn(number, line)
+    show_scene_opened_by(line)
+    show_remark(turn)
+    if not fill_gaps(edit turn, edit input) { break }
+
+    exchange = turn.finish()
+    show_delivery(exchange.heard)
+    today.record(exchange)
+  }
+
+  today
+}
+
+// Returns false if the player leaves first.
+fn fill_gaps(edit turn: Turn, edit input: io.Reader) -> Bool {
+  claim if succeeds and result { turn.draft.next_gap() is none }
+  claim turn.day == old turn.day and turn.line == old turn.line
+
+  var needs_menu = true
+  while turn.draft.next_gap() is some(gap) {
+    if needs_menu { show_gap(turn, gap) }
+    show_prompt(gap)
+    typed = input.read_line() else return false
+    choice = command.parse(typed, gap)
+    needs_menu = choice is not none
+    match choice {
+      some(:supply(mark)) => turn.supply(mark)
+      some(:ask) => {
+        intent = turn.ask(gap)
+        show_question(turn, gap, intent)
+      }
+      some(:help) => page.paragraph(help)
+      some(:quit) => return false
+      none => Console.print("That isn't one of the choices. Everyone waits.")
+    }
+  }
+
+  true
+}
+
+fn show_scene_opened_by(line: Line) {
+  index = script.scene_index(line.gist)
+  scene = script.scenes[index]
+  if line != scene.opening { return }
+  page.heading("{index + 1} of {script.scenes.size}: {scene.title}")
+  page.paragraph(scene.setting)
+}
+
+fn show_remark(turn: Turn) {
+  remark = turn.remark()
+  said = turn.draft.original
+  page.paragraph(
+    "{remark.speaker.title} says to {remark.listener.title}, in {said.language.title}:"
+  )
+  show_sentence(said)
+  if said.gaps().is_empty() {
+    page.paragraph("For once, {said.language.other().title} needs nothing more from you.")
+  }
+}
+
+fn show_sentence(sentence: Sentence) {
+  page.item("    ", "\"{speech.spoken(sentence)}\"")
+  page.item("    ", sentence.gist.english)
+  for mark in sentence.marks {
+    page.item("      {speech.sound(mark)}: ", wording.meaning(mark))
+  }
+}
+
+fn show_gap(turn: Turn, gap: Distinction) {
+  speaker = turn.remark().speaker.title
+  page.paragraph("{turn.draft.original.language.other().title} must say {wording.question(gap)}.")
+  page.item("", turn.hint(gap) else "{speaker}'s manner gives nothing away.")
+  for at, choice in command.menu(gap) {
+    label = "  {at + 1} {choice.keyword().pad_end(8)}"
+    if choice is :supply(mark) {
+      page.item(label, wording.meaning(mark))
+    } else {
+      page.item(label, "ask {speaker}, and risk an awkward moment")
+    }
+  }
+}
+
+fn show_prompt(gap: Distinction) {
+  Console.print(
+    "Type {command.menu(gap).map(choice => choice.keyword()).join(", ")}, help or quit."
+  )
+}
+
+fn show_question(turn: Turn, gap: Distinction, intent: Intent) {
+  speaker = turn.remark().speaker
+  page.paragraph("You ask {speaker.title} {wording.question(gap)}.")
+  page.item("", intent.answer)
+  page.item("", "(The {speaker.family.title} {embarrassment(intent.awkwardness)}.)")
+}
+
+fn show_delivery(heard: Sentence) {
+  listener = script.remark_for(heard.gist).listener
+  page.paragraph("You tell {listener.title}, in {heard.language.title}:")
+  show_sentence(heard)
+  page.paragraph(script.responses_to(heard).map(response => response.reaction).join("\n"))
+  page.item("", "(The {listener.family.title} {mood(day.warmth_of(heard))}.)")
+}
+
+table embarrassment(awkwardness: Awkwardness) -> Str {
+  0 => "don't mind the question"
+  1 => "wish you hadn't asked"
+  2 => "are mortified"
+}
+
+fn mood(warmth: Int) -> Str {
+  match warmth {
+    0 => "reserve judgment"
+    1 => "warm a little"
+    -1 => "cool a little"
+    else => if warmth > 0 { "are delighted" } else { "turn frosty" }
+  }
+}

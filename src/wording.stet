@@ -1,0 +1,29 @@
+// How the grammar is put to the player, in English.
+import ./grammar { Distinction, Mark }
+
+// The word that the player types for a mark.
+pub table keyword(mark: Mark) -> Str {
+  :seen      => "seen"
+  :heard     => "heard"
+  :up        => "up"
+  :level     => "level"
+  :down      => "down"
+  :inclusive => "wide"
+  :exclusive => "narrow"
+}
+
+pub table meaning(mark: Mark) -> Str {
+  :seen      => "seen first-hand"
+  :heard     => "only heard from others"
+  :up        => "speaking up, to a superior"
+  :level     => "speaking level, to an equal"
+  :down      => "speaking down, to a junior"
+  :inclusive => `"we" with the listener`
+  :exclusive => `"we" without the listener`
+}
+
+pub table question(gap: Distinction) -> Str {
+  :evidence  => "whether it was seen or heard"
+  :rank      => "who outranks whom"
+  :clusivity => `whether "we" includes the listener`
+}
