@@ -1,6 +1,7 @@
 // arrivals [--day N]
 import cli
 import io
+import ./closing
 import ./play
 import ./secret { DayNumber }
 
@@ -18,6 +19,7 @@ fn main() -> u8 {
   options = cli.read<Options>("arrivals") catch e { return cli.report(e) }
   number = options.day else (1 + Random.below(random_days))
   var input = io.stdin()
-  _ = play.run(number, edit input) catch e { return io.report(2, "arrivals: {e}") }
+  today = play.run(number, edit input) catch e { return io.report(2, "arrivals: {e}") }
+  closing.show(today)
   0
 }

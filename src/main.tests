@@ -54,3 +54,66 @@ test "a day's number is a positive integer" with scenarios {
     expect transcript(Int.max_value(), "ask\n").contains("day 9223372036854775807")
   })
 }
+
+// The marks that can be heard in a line of the transcript, found by their sounds alone.
+fn sounds_in(line: Str) -> List<Text> {
+  spaced = line.lower_ascii().replace("-", " -").replace(".", " ").replace("\"", " ")
+  sounds: List<Text> = ["-ak", "-isk", "sai", "ho", "ni", "taloa", "mimo"]
+  sounds.filter(sound => spaced.words().any(word => word == sound))
+}
+
+// What the comparison should say, going by the sentences that were spoken aloud during play.
+fn expected_comparison(played: Str) -> List<Text> {
+  var expected = List<Text>()
+  quotes = played.lines().filter(line => line.starts_with("    \""))
+  for pair in quotes.chunks(2) {
+    [said, heard] = pair else break  // The player left before translating the last remark.
+    expected.push("Said: {said.trim().replace("\"", "")}")
+    expected.push("Became: {heard.trim().replace("\"", "")}")
+    for (label, from, other) in [("Lost:", said, heard), ("Added:", heard, said)] {
+      changes = sounds_in(from).filter(sound => not sounds_in(other).has(sound))
+      if changes.is_empty() { expected.push("{label} nothing") }
+      for sound in changes { expected.push("{label} {sound}") }
+    }
+  }
+
+  expected
+}
+
+// The comparison's labeled lines, with each mark cut down to its sound.
+fn printed_comparison(printed: Str) -> List<Text> {
+  printed.lines().filter(line => line.starts_with("   ")).filter_map(line => {
+    (label, after) = line.trim().cut(':')
+    entry = (try after).trim()
+    sound = entry.cut('(').1.map(rest => rest.cut(')').0)
+    some("{label}: {sound else entry}")
+  })
+}
+
+fn check_comparison(number: DayNumber, input: Str) {
+  shown = transcript(number, input)
+  (played, some(rest)) = shown.cut_text("== What was added and lost") else panic("no comparison")
+  expect printed_comparison(rest) == expected_comparison(played)
+  expect shown.lines().all(line => line.size <= 78)
+}
+
+type MenuNumber = Int where 1 <= it <= 4
+
+test "the comparison lists just the differences that could be heard" (
+  number: DayNumber,
+  choices: List<MenuNumber>,
+) with scenarios {
+  typed = choices.map(choice => "{choice}\n").join("")
+  with_game(() => {
+    check_comparison(number, typed)
+    check_comparison(number, typed.repeat(20) + "1\n".repeat(20))  // This one reaches the end.
+  })
+}
+
+test "the comparison says where each addition came from" with scenarios {
+  with_game(() => {
+    expect transcript(1, "heard\n").contains("only heard from others (-isk), as Ioma meant\n")
+    expect transcript(1, "seen\n").contains("seen first-hand (-ak), but Ioma meant \"heard\"\n")
+    expect transcript(1, "ask\n").contains("(-isk), which you asked Ioma for\n")
+  })
+}

@@ -1,0 +1,46 @@
+// What's printed after the day has ended.
+import ./comparison
+import ./day { Day }
+import ./grammar { Mark }
+import ./page
+import ./speech
+import ./turn { Exchange }
+import ./wording
+
+pub fn show(today: Day) { show_comparison(today) }
+
+fn show_comparison(today: Day) {
+  page.heading("What was added and lost")
+  if today.exchanges.is_empty() { page.paragraph("Nothing was translated.") }
+  for at, exchange in today.exchanges { show_changes(at + 1, exchange) }
+}
+
+fn show_changes(number: Int, exchange: Exchange) {
+  remark = exchange.remark()
+  page.paragraph(
+    "{number}. {remark.speaker.title} to {remark.listener.title}: {remark.gist.english}"
+  )
+  page.item("   Said:   ", speech.spoken(exchange.said))
+  page.item("   Became: ", speech.spoken(exchange.heard))
+  show_list("   Lost:   ", comparison.lost(exchange).map(mark => describe(mark)))
+  show_list(
+    "   Added:  ",
+    comparison.added(exchange).map(mark => "{describe(mark)}, {describe_origin(exchange, mark)}"),
+  )
+}
+
+fn show_list(label: Str, entries: [Text]) {
+  if entries.is_empty() { page.item(label, "nothing") }
+  for entry in entries { page.item(label, entry) }
+}
+
+fn describe(mark: Mark) -> Text { "{wording.meaning(mark)} ({speech.sound(mark)})" }
+
+fn describe_origin(exchange: Exchange, mark: Mark) -> Text {
+  speaker = exchange.remark().speaker.title
+  match comparison.origin(exchange, mark) {
+    :asked => "which you asked {speaker} for"
+    :as_meant => "as {speaker} meant"
+    :unmeant(meant) => "but {speaker} meant \"{wording.keyword(meant)}\""
+  }
+}

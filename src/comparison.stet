@@ -1,0 +1,49 @@
+// What a translation added to its original, and what it lost.
+import ./grammar { Mark, Sentence }
+import ./turn { Exchange }
+
+pub fn lost(exchange: Exchange) -> List<Mark> {
+  claim every mark: Mark {
+    result.count(listed => listed == mark)
+      == if exchange.said.marks.has(mark) and not exchange.heard.marks.has(mark) { 1 } else { 0 }
+  }
+
+  // The languages share no distinction, so nothing that the speaker marked may go unreported.
+  claim every mark in exchange.said.marks { result.has(mark) }
+
+  marks_only_in(exchange.said, exchange.heard)
+}
+
+pub fn added(exchange: Exchange) -> List<Mark> {
+  claim every mark: Mark {
+    result.count(listed => listed == mark)
+      == if exchange.heard.marks.has(mark) and not exchange.said.marks.has(mark) { 1 } else { 0 }
+  }
+
+  // Nothing that the interpreter filled in may pass for the speaker's own words.
+  claim every mark in exchange.heard.marks { result.has(mark) }
+
+  marks_only_in(exchange.heard, exchange.said)
+}
+
+fn marks_only_in(sentence: Sentence, other: Sentence) -> List<Mark> {
+  sentence.marks.filter(mark => not other.marks.has(mark))
+}
+
+// Where an added mark came from.
+pub type Origin = asked | as_meant | unmeant(meant: Mark)
+
+pub fn origin(exchange: Exchange, mark: Mark) -> Origin {
+  // A player who asked is never blamed for the answer.
+  claim if exchange.heard.marks.has(mark) {
+    (result is :asked) == exchange.asked.has(mark.distinction)
+  }
+
+  meant = exchange.meant(mark.distinction)
+  if mark != meant { return :unmeant(meant) }
+  if exchange.asked.has(mark.distinction) { :asked } else { :as_meant }
+}
+
+pub fn count_unmeant(exchanges: [Exchange]) -> Int {
+  exchanges.sum(exchange => added(exchange).count(mark => origin(exchange, mark) is :unmeant(_)))
+}
