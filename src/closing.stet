@@ -1,13 +1,23 @@
 // What's printed after the day has ended.
+import ./account
 import ./comparison
 import ./day { Day }
 import ./grammar { Mark }
 import ./page
 import ./speech
+import ./story { Family }
 import ./turn { Exchange }
 import ./wording
 
-pub fn show(today: Day) { show_comparison(today) }
+pub fn show(today: Day) {
+  for family in Family.all { show_account(today, family) }
+  show_comparison(today)
+}
+
+fn show_account(today: Day, family: Family) {
+  page.heading("The day, as the {family.title} tell it")
+  for paragraph in account.paragraphs(today, family) { page.paragraph(paragraph) }
+}
 
 fn show_comparison(today: Day) {
   page.heading("What was added and lost")

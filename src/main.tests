@@ -117,3 +117,12 @@ test "the comparison says where each addition came from" with scenarios {
     expect transcript(1, "ask\n").contains("(-isk), which you asked Ioma for\n")
   })
 }
+
+test "wherever the player leaves, both accounts are printed" with scenarios {
+  input = "ask\n".repeat(each(0..20)) + each("", "quit\n")
+  with_game(() => {
+    shown = transcript(1, input)
+    expect shown.count("== The day, as the Dorviks tell it") == 1
+    expect shown.count("== The day, as the Amalus tell it") == 1
+  })
+}

@@ -1,0 +1,39 @@
+// How one family tells the story of the day.
+import ./day { Day }
+import ./grammar { Distinction }
+import ./script
+import ./story { Family }
+import ./turn { Exchange }
+import ./wording
+
+// There's a paragraph for each scene that was played.
+pub fn paragraphs(today: Day, family: Family) -> List<Text> {
+  if today.exchanges.is_empty() { return ["We stood and smiled, and understood nothing."] }
+
+  var told = List<Text>()
+  for scene in today.exchanges.chunks_by(exchange => script.scene_index(exchange.heard.gist)) {
+    told.push(scene.flat_map(exchange => sentences(exchange, family)).join(" "))
+  }
+
+  told
+}
+
+fn sentences(exchange: Exchange, family: Family) -> List<Text> {
+  // A question is put in the speaker's language, so the listeners learn nothing from it.
+  claim if family.language == exchange.heard.language {
+    result == day.memories_of(exchange, family)
+  }
+
+  memories = day.memories_of(exchange, family)
+  if family.language != exchange.said.language { return memories }
+  memories + exchange.asked.filter_map(gap => grievance(exchange, gap))
+}
+
+fn grievance(exchange: Exchange, gap: Distinction) -> Text? {
+  question = "The interpreter asked {exchange.remark().speaker.title} {wording.question(gap)}"
+  match exchange.intent(gap).awkwardness {
+    0 => none
+    1 => "{question}, which was tactless."
+    2 => "{question}, and we wished that the floor would open."
+  }
+}
