@@ -18,6 +18,12 @@ pub table Word | keldic: Str | oluan: Str {
   difficult    | "knorr"     | "hakale"
   family       | "hask"      | "ainu"
   be           | "er"        | "ia"
+  trunk        | "skrin"     | "pahu"
+  carry        | "drag"      | "amoi"
+  hold         | "rumm"      | "loke"
+  ancestor     | "urfar"     | "tupe"
+  porter       | "berrik"    | "kawi"
+  drop         | "dunt"      | "palu"
 }
 
 // What a sentence says in either language, before any distinction is marked. A phrase lists its
@@ -26,6 +32,9 @@ pub table Gist | english: Str | subject: [Word] | verb: Word | object: [Word]
     | is_fact: Bool = true {
   good_soup        | "Your daughter cooks good soup."    | [:your, :daughter] | :cook     | [:good, :soup]
   long_wait        | "We have waited for this day."      | [:we]              | :wait_for | [:this, :day]
+  carry_trunk      | "We are carrying this trunk."       | [:we]              | :carry    | [:this, :trunk]
+  packed_ancestor  | "This trunk holds my ancestor."     | [:this, :trunk]    | :hold     | [:my, :ancestor]
+  dropped_trunk    | "Your porter dropped this trunk."   | [:your, :porter]   | :drop     | [:this, :trunk]
   go_home          | "Let us go home."                   | [:we]              | :go       | [:home] | false
   changed_daughter | "Your boy has changed my daughter." | [:your, :boy]      | :change   | [:my, :daughter]
   difficult_family | "We are a difficult family."        | [:we]              | :be       | [:difficult, :family]
