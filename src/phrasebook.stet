@@ -24,6 +24,12 @@ pub table Word | keldic: Str | oluan: Str {
   ancestor     | "urfar"     | "tupe"
   porter       | "berrik"    | "kawi"
   drop         | "dunt"      | "palu"
+  i            | "ek"        | "nao"
+  dog          | "garm"      | "kuli"
+  cake         | "tort"      | "mamu"
+  eat          | "tygg"      | "kaio"
+  owe          | "skuld"     | "aile"
+  fear         | "gru"       | "mata"
 }
 
 // What a sentence says in either language, before any distinction is marked. A phrase lists its
@@ -35,6 +41,9 @@ pub table Gist | english: Str | subject: [Word] | verb: Word | object: [Word]
   carry_trunk      | "We are carrying this trunk."       | [:we]              | :carry    | [:this, :trunk]
   packed_ancestor  | "This trunk holds my ancestor."     | [:this, :trunk]    | :hold     | [:my, :ancestor]
   dropped_trunk    | "Your porter dropped this trunk."   | [:your, :porter]   | :drop     | [:this, :trunk]
+  eaten_cake       | "Your dog ate the cake."            | [:your, :dog]      | :eat      | [:cake]
+  owed_cake        | "I owe a cake."                     | [:i]               | :owe      | [:cake]
+  timid_dog        | "My dog is afraid of cake."         | [:my, :dog]        | :fear     | [:cake]
   go_home          | "Let us go home."                   | [:we]              | :go       | [:home] | false
   changed_daughter | "Your boy has changed my daughter." | [:your, :boy]      | :change   | [:my, :daughter]
   difficult_family | "We are a difficult family."        | [:we]              | :be       | [:difficult, :family]

@@ -6,8 +6,9 @@ import ./story { Line, Remark, Response, Scene }
 import ./scenes/barrier
 import ./scenes/doors
 import ./scenes/trunk
+import ./scenes/cake
 
-pub const scenes: List<Scene> = [barrier.scene, trunk.scene, doors.scene]
+pub const scenes: List<Scene> = [barrier.scene, trunk.scene, cake.scene, doors.scene]
 
 pub fn scene_index(gist: Gist) -> Int {
   scenes.find_where(scene => scene.remarks.any(remark => remark.gist == gist))
