@@ -7,8 +7,9 @@ import ./scenes/barrier
 import ./scenes/doors
 import ./scenes/trunk
 import ./scenes/cake
+import ./scenes/bill
 
-pub const scenes: List<Scene> = [barrier.scene, trunk.scene, cake.scene, doors.scene]
+pub const scenes: List<Scene> = [barrier.scene, trunk.scene, cake.scene, bill.scene, doors.scene]
 
 pub fn scene_index(gist: Gist) -> Int {
   scenes.find_where(scene => scene.remarks.any(remark => remark.gist == gist))
