@@ -37,26 +37,37 @@ pub table Word  | keldic: Str | oluan: Str {
   three_hundred | "drimhud"   | "kolau"
   cousins       | "sysk"      | "kasi"
   come          | "kvam"      | "hele"
+  children      | "ungar"     | "keimi"
+  child         | "ung"       | "kei"
+  island        | "skerr"     | "moali"
+  house         | "stov"      | "paleo"
+  buy           | "kaup"      | "kuai"
+  lose          | "tapp"      | "nalo"
+  build         | "timr"      | "kuku"
+  cradle        | "vugg"      | "lulei"
 }
 
 // What a sentence says in either language, before any distinction is marked. A phrase lists its
 // words in English order, with the noun last.
 pub table Gist | english: Str | subject: [Word] | verb: Word | object: [Word]
     | is_fact: Bool = true {
-  good_soup        | "Your daughter cooks good soup."    | [:your, :daughter]         | :cook     | [:good, :soup]
-  long_wait        | "We have waited for this day."      | [:we]                      | :wait_for | [:this, :day]
-  carry_trunk      | "We are carrying this trunk."       | [:we]                      | :carry    | [:this, :trunk]
-  packed_ancestor  | "This trunk holds my ancestor."     | [:this, :trunk]            | :hold     | [:my, :ancestor]
-  dropped_trunk    | "Your porter dropped this trunk."   | [:your, :porter]           | :drop     | [:this, :trunk]
-  eaten_cake       | "Your dog ate the cake."            | [:your, :dog]              | :eat      | [:cake]
-  owed_cake        | "I owe a cake."                     | [:i]                       | :owe      | [:cake]
-  timid_dog        | "My dog is afraid of cake."         | [:my, :dog]                | :fear     | [:cake]
-  wedding_bill     | "We are paying for the wedding."    | [:we]                      | :pay_for  | [:wedding]
-  leaky_ferry      | "My ferry leaks."                   | [:my, :ferry]              | :leak     | []
-  many_cousins     | "Three hundred cousins are coming." | [:three_hundred, :cousins] | :come     | []
-  go_home          | "Let us go home."                   | [:we]                      | :go       | [:home] | false
-  changed_daughter | "Your boy has changed my daughter." | [:your, :boy]              | :change   | [:my, :daughter]
-  difficult_family | "We are a difficult family."        | [:we]                      | :be       | [:difficult, :family]
+  good_soup        | "Your daughter cooks good soup."            | [:your, :daughter]         | :cook     | [:good, :soup]
+  long_wait        | "We have waited for this day."              | [:we]                      | :wait_for | [:this, :day]
+  carry_trunk      | "We are carrying this trunk."               | [:we]                      | :carry    | [:this, :trunk]
+  packed_ancestor  | "This trunk holds my ancestor."             | [:this, :trunk]            | :hold     | [:my, :ancestor]
+  dropped_trunk    | "Your porter dropped this trunk."           | [:your, :porter]           | :drop     | [:this, :trunk]
+  eaten_cake       | "Your dog ate the cake."                    | [:your, :dog]              | :eat      | [:cake]
+  owed_cake        | "I owe a cake."                             | [:i]                       | :owe      | [:cake]
+  timid_dog        | "My dog is afraid of cake."                 | [:my, :dog]                | :fear     | [:cake]
+  wedding_bill     | "We are paying for the wedding."            | [:we]                      | :pay_for  | [:wedding]
+  leaky_ferry      | "My ferry leaks."                           | [:my, :ferry]              | :leak     | []
+  many_cousins     | "Three hundred cousins are coming."         | [:three_hundred, :cousins] | :come     | []
+  island_house     | "The children have bought an island house." | [:children]                | :buy      | [:island, :house]
+  lost_child       | "We are losing a child."                    | [:we]                      | :lose     | [:child]
+  built_cradle     | "I have built a cradle."                    | [:i]                       | :build    | [:cradle]
+  go_home          | "Let us go home."                           | [:we]                      | :go       | [:home] | false
+  changed_daughter | "Your boy has changed my daughter."         | [:your, :boy]              | :change   | [:my, :daughter]
+  difficult_family | "We are a difficult family."                | [:we]                      | :be       | [:difficult, :family]
 }
 
 pub fn Gist.has_we(self) -> Bool { @subject.has(:we) or @object.has(:we) }

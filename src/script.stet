@@ -8,8 +8,16 @@ import ./scenes/doors
 import ./scenes/trunk
 import ./scenes/cake
 import ./scenes/bill
+import ./scenes/window
 
-pub const scenes: List<Scene> = [barrier.scene, trunk.scene, cake.scene, bill.scene, doors.scene]
+pub const scenes: List<Scene> = [
+  barrier.scene,
+  trunk.scene,
+  cake.scene,
+  bill.scene,
+  window.scene,
+  doors.scene,
+]
 
 pub fn scene_index(gist: Gist) -> Int {
   scenes.find_where(scene => scene.remarks.any(remark => remark.gist == gist))
