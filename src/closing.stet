@@ -2,6 +2,7 @@
 import ./account
 import ./comparison
 import ./day { Day }
+import ./ending { Feeling }
 import ./grammar { Mark }
 import ./page
 import ./speech
@@ -10,13 +11,17 @@ import ./turn { Exchange }
 import ./wording
 
 pub fn show(today: Day) {
+  page.heading("The way home")
+  page.paragraph(ending.epilogue(today))
   for family in Family.all { show_account(today, family) }
   show_comparison(today)
+  show_totals(today)
 }
 
 fn show_account(today: Day, family: Family) {
   page.heading("The day, as the {family.title} tell it")
   for paragraph in account.paragraphs(today, family) { page.paragraph(paragraph) }
+  page.paragraph(Feeling.of(today.goodwill(family)).last_word)
 }
 
 fn show_comparison(today: Day) {
@@ -53,4 +58,12 @@ fn describe_origin(exchange: Exchange, mark: Mark) -> Text {
     :as_meant => "as {speaker} meant"
     :unmeant(meant) => "but {speaker} meant \"{wording.keyword(meant)}\""
   }
+}
+
+fn show_totals(today: Day) {
+  lost = today.exchanges.sum(exchange => comparison.lost(exchange).size)
+  added = today.exchanges.sum(exchange => comparison.added(exchange).size)
+  unmeant = comparison.count_unmeant(today.exchanges)
+  page.paragraph("Lost: {lost}. Added: {added}. Added but never meant: {unmeant}.")
+  page.item("", "To try the same day again, start with --day {today.number}.")
 }

@@ -5,16 +5,22 @@ import ./secret { DayNumber, Secret }
 import ./turn { Turn }
 
 // A mind reader supplies what was meant, a flatterer what pleases most, and a wrecker what pleases
-// least. A pedant asks every time.
-pub type Player = mind_reader | flatterer | wrecker | pedant
+// least. A pedant asks every time, and a dozer takes the first choice. A matchmaker is faithful,
+// except that every "we" is inclusive.
+pub type Player = mind_reader | flatterer | wrecker | pedant | dozer | matchmaker
+
+fn warmth(turn: Turn, mark: Mark) -> Int { turn.remark().reading(mark).if_heard.warmth }
 
 // Returns none to ask.
 fn Player.choice(self, turn: Turn, gap: Distinction) -> Mark? {
+  meant = Secret.of(turn.day, turn.line.gist, gap).mark
   match self {
-    :mind_reader => Secret.of(turn.day, turn.line.gist, gap).mark
-    :flatterer => gap.marks().max_by(mark => turn.remark().reading(mark).if_heard.warmth)
-    :wrecker => gap.marks().min_by(mark => turn.remark().reading(mark).if_heard.warmth)
+    :mind_reader => meant
+    :flatterer => gap.marks().max_by(mark => warmth(turn, mark))
+    :wrecker => gap.marks().min_by(mark => warmth(turn, mark))
     :pedant => none
+    :dozer => gap.marks()[0]
+    :matchmaker => if gap == :clusivity { Mark.inclusive } else { meant }
   }
 }
 
