@@ -52,6 +52,7 @@ pub table Word  | keldic: Str | oluan: Str {
 pub table Gist | english: Str | subject: [Word] | verb: Word | object: [Word]
     | is_fact: Bool = true {
   good_soup        | "Your daughter cooks good soup."            | [:your, :daughter]         | :cook     | [:good, :soup]
+  changed_daughter | "Your boy has changed my daughter."         | [:your, :boy]              | :change   | [:my, :daughter]
   long_wait        | "We have waited for this day."              | [:we]                      | :wait_for | [:this, :day]
   carry_trunk      | "We are carrying this trunk."               | [:we]                      | :carry    | [:this, :trunk]
   packed_ancestor  | "This trunk holds my ancestor."             | [:this, :trunk]            | :hold     | [:my, :ancestor]
@@ -65,9 +66,8 @@ pub table Gist | english: Str | subject: [Word] | verb: Word | object: [Word]
   island_house     | "The children have bought an island house." | [:children]                | :buy      | [:island, :house]
   lost_child       | "We are losing a child."                    | [:we]                      | :lose     | [:child]
   built_cradle     | "I have built a cradle."                    | [:i]                       | :build    | [:cradle]
-  go_home          | "Let us go home."                           | [:we]                      | :go       | [:home] | false
-  changed_daughter | "Your boy has changed my daughter."         | [:your, :boy]              | :change   | [:my, :daughter]
   difficult_family | "We are a difficult family."                | [:we]                      | :be       | [:difficult, :family]
+  go_home          | "Let us go home."                           | [:we]                      | :go       | [:home] | false
 }
 
 pub fn Gist.has_we(self) -> Bool { @subject.has(:we) or @object.has(:we) }

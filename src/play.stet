@@ -157,7 +157,7 @@ table embarrassment(awkwardness: Awkwardness) -> Str {
 
 fn mood(warmth: Int) -> Str {
   match warmth {
-    0 => "reserve judgment"
+    0 => "take it in their stride"
     1 => "warm a little"
     -1 => "cool a little"
     else => if warmth > 0 { "are delighted" } else { "turn frosty" }

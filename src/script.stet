@@ -4,11 +4,11 @@ import ./grammar { Sentence }
 import ./phrasebook { Gist }
 import ./story { Line, Remark, Response, Scene }
 import ./scenes/barrier
-import ./scenes/doors
 import ./scenes/trunk
 import ./scenes/cake
 import ./scenes/bill
 import ./scenes/window
+import ./scenes/doors
 
 pub const scenes: List<Scene> = [
   barrier.scene,

@@ -33,7 +33,7 @@ const good_soup = Remark {
         reply: Line {
           gist: :changed_daughter,
           marks: [:seen],
-          memory: "Hedda testified, as an eyewitness, that the boy has changed her.",
+          memory: "Hedda testified, as an eyewitness, that the boy has changed Runa.",
         },
       },
     },
@@ -159,7 +159,7 @@ const long_wait = Remark {
     Reading {
       mark: :inclusive,
       if_meant: Intent {
-        hint: "Her other hand draws a circle that takes in both families.",
+        hint: "Hedda draws a circle in the air that takes in both families.",
         answer: `"All of us, of course. They have a calendar too, I suppose."`,
         awkwardness: 0,
         memory: "She meant that both families had done the waiting.",

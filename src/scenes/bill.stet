@@ -3,12 +3,12 @@ import /src/story { Intent, Line, Reading, Remark, Response, Scene }
 
 pub const scene = Scene {
   title: "The bill",
-  setting: "At the coffee stand, Hedda and Pelo each have hold of one end of the bill for six teas. "
-    + "It puts her in mind of a larger one.",
+  setting: "At the coffee stand, Hedda and Pelo each have hold of one end of the bill for six "
+    + "teas. It puts her in mind of a larger one.",
   opening: Line {
     gist: :wedding_bill,
     marks: [:heard],
-    memory: "Hedda said who was paying for the wedding, but only as something she had heard.",
+    memory: "Hedda said who was paying for the wedding, and put it as hearsay, to be polite.",
   },
   remarks: [wedding_bill, leaky_ferry, many_cousins],
 }
@@ -27,7 +27,7 @@ const wedding_bill = Remark {
         memory: "She believed at the time that the captain owned a fleet.",
       },
       if_heard: Response {
-        reaction: "Pelo checks his wallet. In his experience, people speak up when they want money.",
+        reaction: "Pelo checks his wallet. People only speak up to him when they want money.",
         warmth: -1,
         memory: "The mother brought up the cost of the wedding, in the tones of a borrower.",
       },
@@ -52,7 +52,7 @@ const wedding_bill = Remark {
         hint: "Hedda has noticed the darn in his cuff, and is being kind.",
         answer: `"One doesn't SAY that they're poor. That is the whole art of it."`,
         awkwardness: 1,
-        memory: "She had seen his cuffs, and felt sorry for him.",
+        memory: "She had seen the captain's cuffs, and felt sorry for him.",
       },
       if_heard: Response {
         reaction: "Pelo puts his darned cuff behind his back.",
@@ -63,7 +63,7 @@ const wedding_bill = Remark {
     Reading {
       mark: :inclusive,
       if_meant: Intent {
-        hint: "She has ruled a line down the exact middle of the page.",
+        hint: "Hedda has ruled a line down the exact middle of the page.",
         answer: `"Halves, obviously. Now you have made it sound like haggling."`,
         awkwardness: 1,
         memory: "She meant halves.",
@@ -82,7 +82,7 @@ const wedding_bill = Remark {
     Reading {
       mark: :exclusive,
       if_meant: Intent {
-        hint: "She pats a savings book labeled RUNA, WEDDING OF, in faded ink.",
+        hint: "Hedda pats a savings book labeled RUNA, WEDDING OF, in faded ink.",
         answer: `"We Dorviks. I opened the account on the day that she was born."`,
         awkwardness: 0,
         memory: "She meant us, out of the savings book.",

@@ -27,7 +27,7 @@ const eaten_cake = Remark {
         memory: "She had seen the whole thing, from rather close.",
       },
       if_heard: Response {
-        reaction: `Osk looks sadly at the dog. "There's a witness, Bishop. We shall have to plead."`,
+        reaction: `Osk looks sadly at the dog. "There's a witness, Bishop. We must plead."`,
         warmth: 1,
         memory: "The little girl saw Bishop eat the cake, and testified like a Dorvik.",
         reply: Line {
@@ -74,8 +74,8 @@ const owed_cake = Remark {
       },
       if_heard: Response {
         reaction: "Sefi grows an inch. Nobody has EVER spoken up to her. Even Ioma smiles.",
-        warmth: 2,
-        memory: "He promised her another as if she were a queen. She has been impossible since.",
+        warmth: 1,
+        memory: "The uncle promised her another as if she were a queen. It has gone to her head.",
       },
     },
     Reading {
@@ -87,9 +87,9 @@ const owed_cake = Remark {
         memory: "He treated it as business between neighbors.",
       },
       if_heard: Response {
-        reaction: "Sefi shakes hands gravely, and tells her father that she has a colleague.",
-        warmth: 1,
-        memory: "He promised her another, as one trader to the next.",
+        reaction: "Sefi shakes hands gravely, and asks her father what interest to charge.",
+        warmth: 0,
+        memory: "The uncle promised her another, as one trader to the next.",
       },
     },
     Reading {
@@ -101,9 +101,9 @@ const owed_cake = Remark {
         memory: "He thought that a toffee would cover it.",
       },
       if_heard: Response {
-        reaction: `Sefi sighs. She knows that voice. It is the one that says "we'll see".`,
-        warmth: 0,
-        memory: "He promised her another, in the way that one promises things to children.",
+        reaction: "Sefi climbs onto the bench beside him. He sounds just like her own uncles.",
+        warmth: 2,
+        memory: "The uncle promised her another, as if she were his own niece.",
       },
     },
   ],
@@ -125,7 +125,7 @@ const timid_dog = Remark {
       if_heard: Response {
         reaction: `Sefi narrows her eyes. "He's making fun of me, Papa."`,
         warmth: -1,
-        memory: "He swore that the dog feared cake, and mocked her with grand manners.",
+        memory: "The uncle swore that the dog feared cake, and mocked her with grand manners.",
       },
     },
     Reading {
@@ -139,7 +139,7 @@ const timid_dog = Remark {
       if_heard: Response {
         reaction: "Sefi giggles, and quietly wipes the icing off the dog.",
         warmth: 2,
-        memory: "He told her as a friend that the dog feared cake. Now she says so too.",
+        memory: "The uncle told her as a friend that the dog feared cake. Now she says so too.",
       },
     },
     Reading {
@@ -153,7 +153,7 @@ const timid_dog = Remark {
       if_heard: Response {
         reaction: `Sefi says "Yes, Uncle", as a child should, and goes on looking at the crumbs.`,
         warmth: 0,
-        memory: "He informed her that the dog feared cake. It had icing on its ears.",
+        memory: "The uncle informed her that the dog feared cake. It had icing on its ears.",
       },
     },
   ],

@@ -108,6 +108,6 @@ const go_home = Remark {
   plain_response: Response {
     reaction: `"Home," Osk agrees. "Her feet must hurt." He goes to find the van.`,
     warmth: 0,
-    memory: "She said something about going home, so we fetched the van.",
+    memory: "The grandmother said something about going home, so we fetched the van.",
   },
 }

@@ -3,8 +3,8 @@ import /src/story { Intent, Line, Reading, Remark, Response, Scene }
 
 pub const scene = Scene {
   title: "The trunk",
-  setting: "The Amalus have brought a carved trunk the size of a pony. No trolley will take it. The "
-    + "two fathers walk around it in opposite directions.",
+  setting: "The Amalus have brought a carved trunk the size of a pony. No trolley will take it. "
+    + "The two fathers walk around it in opposite directions.",
   opening: Line {
     gist: :carry_trunk,
     marks: [:seen],
@@ -131,7 +131,7 @@ const packed_ancestor = Remark {
       if_heard: Response {
         reaction: `Bram bares his head. "Takes it on trust, and still brings him. That's family."`,
         warmth: 2,
-        memory: "They are told that an ancestor is in it, and brought him on faith. We were moved.",
+        memory: "The Amalus have an ancestor in it, purely on faith. We were very moved.",
       },
     },
   ],

@@ -109,7 +109,7 @@ const lost_child = Remark {
     Reading {
       mark: :inclusive,
       if_meant: Intent {
-        hint: "He has noticed that she is holding a photograph of Teo, aged six.",
+        hint: "Bram has noticed that she is holding a photograph of Teo, aged six.",
         answer: `"Her too. Next door or over the sea, they don't come back the same."`,
         awkwardness: 0,
         memory: "He knew that she was losing one too.",
@@ -123,7 +123,7 @@ const lost_child = Remark {
     Reading {
       mark: :exclusive,
       if_meant: Intent {
-        hint: "He is looking at Hedda, who has bought Runa's favorite biscuits out of habit.",
+        hint: "Bram looks at Hedda, who has bought Runa's favorite biscuits out of habit.",
         answer: `"Hedda and me. THEY are gaining one." His voice cracks on it.`,
         awkwardness: 1,
         memory: "He was thinking only of himself and Hedda.",
