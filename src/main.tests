@@ -126,3 +126,30 @@ test "wherever the player leaves, both accounts are printed" with scenarios {
     expect shown.count("== The day, as the Amalus tell it") == 1
   })
 }
+
+// Each translation as it was printed, with the reaction below it.
+fn deliveries(shown: Str) -> List<Text> {
+  blocks = shown.split_text("\n\n").list()
+  var found = List<Text>()
+  for at, block in blocks {
+    if block.starts_with("You tell ") { found.push("{block}\n{blocks[at + 1]}") }
+  }
+
+  found
+}
+
+test "the same choices print the same reactions on any day" (number: DayNumber) with scenarios {
+  input = each("1\n", "2\n").repeat(20)
+  with_game(() => {
+    shown = deliveries(transcript(number, input))
+    expect shown.size == 12
+    expect shown == deliveries(transcript(1, input))
+  })
+}
+
+test "the totals count what the comparison lists" with scenarios {
+  with_game(() => {
+    expect transcript(1, "seen\nask\nask\nask\n")
+      .contains("Lost: 3. Added: 4. Added but never meant: 1.\n")
+  })
+}
