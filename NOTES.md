@@ -13,3 +13,16 @@
 4. The closing comparison lists exactly what was added or lost in each sentence.
 5. If I ask, I'm told what the speaker really meant, and a hint never misleads me.
 6. A slip of the keyboard costs me nothing, and however the day ends I get both accounts of it.
+
+## Other rules
+- Keldic marks evidence only on facts, so "Let us go home" is translated without the player.
+- Every meaning of a gap is equally likely, and about one gap in three has no hint.
+- A question costs the speaker's family 0 to 2 goodwill, depending on what it makes them admit. The
+  listeners don't understand it, so it costs nothing with them.
+- Each mark that's heard moves the listeners' goodwill by -2 to 2. A family starts at 0, and ends
+  cold below 0, civil from 0 to 2, and fond from 3.
+- The ending goes by the less friendly family, and by whether 0, 1 to 4, or more marks were unmeant.
+- A remark whose gaps aren't all filled when the player leaves is never delivered. Neither it nor a
+  question about it counts, or appears in an account or the comparison.
+- Case and surrounding spaces are ignored in what's typed. Any other line brings the prompt back.
+- The exit code is 0 however the day ends, and 2 for a bad option or input that can't be read.
