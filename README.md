@@ -36,11 +36,11 @@ input, skips to the accounts. For example, `echo seen | tmp/main --day 1` has th
 - The next remark, and the listeners' goodwill and memory of a sentence, depend only on its
   translation: not on the original, on what was meant, or on what you asked.
 - The lists of what was added and lost have exactly the distinctions that are in one sentence and
-  not the other, once each. An answer that you asked for is never counted as your mistake.
+  not the other, once each. An answer that you asked for is never classed as your mistake.
 
 ## What's only tested
 
-- All that's printed, including the invented words, the reactions, the accounts and the endings. The
+- All that's printed, including the invented words, reactions, accounts, totals and endings. The
   printed comparison is checked against the sentences that were spoken, in generated games.
 - That what you type picks the choice that you meant, a slip costs nothing, and hints are truthful.
 - That the script has a reaction for every translation, and always reaches its end. A test walks
