@@ -25,4 +25,5 @@
 - A remark whose gaps aren't all filled when the player leaves is never delivered. Neither it nor a
   question about it counts, or appears in an account or the comparison.
 - Case and surrounding spaces are ignored in what's typed. Any other line brings the prompt back.
-- The exit code is 0 however the day ends, and 2 for a bad option or input that can't be read.
+- The exit code is 0 when the day is finished or left, and 2 for a bad option. Input that can't be
+  read ends the day as `quit` does, with both accounts, but with a message and the exit code 2.

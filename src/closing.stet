@@ -11,6 +11,9 @@ import ./turn { Exchange }
 import ./wording
 
 pub fn show(today: Day) {
+  claim show_account(today, :dorvik) called and show_account(today, :amalu) called
+  claim show_comparison(today) called
+
   page.heading("The way home")
   page.paragraph(ending.epilogue(today))
   for family in Family.all { show_account(today, family) }

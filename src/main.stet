@@ -2,6 +2,7 @@
 import cli
 import io
 import ./closing
+import ./day { Day }
 import ./play
 import ./secret { DayNumber }
 
@@ -16,10 +17,14 @@ Options is cli.Cli { day as "--day N" }
 const random_days = 9999
 
 fn main() -> u8 {
+  // A day that begins is always closed, even if the input fails.
+  claim after play.run(_, _) returned _ { closing.show called }
+  claim after play.run(_, _) failed _ { closing.show called }
+
   options = cli.read<Options>("arrivals") catch e { return cli.report(e) }
   number = options.day else (1 + Random.below(random_days))
-  var input = io.stdin()
-  today = play.run(number, edit input) catch e { return io.report(2, "arrivals: {e}") }
+  var today = Day(number), input = io.stdin(), exit_code: u8 = 0
+  play.run(edit today, edit input) catch e { exit_code = io.report(2, "arrivals: {e}") }
   closing.show(today)
-  0
+  exit_code
 }

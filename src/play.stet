@@ -5,7 +5,6 @@ import ./day { Day }
 import ./grammar { Distinction, Sentence }
 import ./page
 import ./script
-import ./secret { DayNumber }
 import ./speech
 import ./story { Awkwardness, Intent, Line }
 import ./turn { Turn }
@@ -38,15 +37,15 @@ const help = """
   help to see this again, or quit to end the day early.
   """
 
-// Returns the day as far as it got.
-pub fn run(number: DayNumber, edit input: io.Reader) -> Day {
-  page.heading("Interpreting at Arrivals, day {number}")
+// Plays the day as far as it gets. If the input fails, the day keeps what was delivered before
+// that.
+pub fn run(edit today: Day, edit input: io.Reader) {
+  page.heading("Interpreting at Arrivals, day {today.number}")
   page.paragraph(introduction)
   page.paragraph(help)
 
-  var today = Day(number)
   while today.next_line() is some(line) {
-    var turn = Turn(number, line)
+    var turn = Turn(today.number, line)
     show_scene_opened_by(line)
     show_remark(turn)
     if not fill_gaps(edit turn, edit input) { break }
@@ -55,8 +54,6 @@ pub fn run(number: DayNumber, edit input: io.Reader) -> Day {
     show_delivery(exchange.heard)
     today.record(exchange)
   }
-
-  today
 }
 
 // Returns false if the player leaves first.

@@ -15,3 +15,10 @@ grep -q 'Let us go home' first
   "$PROGRAM" --day "$day" > clumsy
 [ "$(grep -c 'Everyone waits' clumsy)" -eq 100001 ]
 [ "$(tail -n 30 clumsy)" = "$(tail -n 30 first)" ]
+
+# Input that can't be read is reported, and ends the day just as the end of the input does.
+code=0
+"$PROGRAM" --day "$day" < . > unreadable 2> complaint || code=$?
+[ "$code" -eq 2 ]
+grep -q '^arrivals: .*standard input' complaint
+"$PROGRAM" --day "$day" < /dev/null | diff - unreadable
