@@ -30,6 +30,8 @@ fn sentences(exchange: Exchange, family: Family) -> List<Text> {
 }
 
 fn grievance(exchange: Exchange, gap: Distinction) -> Text? {
+  proved require exchange.asked.has(gap)
+
   question = "The interpreter asked {exchange.remark().speaker.title} {wording.question(gap)}"
   match exchange.intent(gap).awkwardness {
     0 => none

@@ -16,6 +16,8 @@ pub fn Day.new(number: DayNumber) -> Day { Day { number } }
 
 // What's said next, or none if the day is over.
 pub fn Day.next_line(self) -> Line? {
+  claim if result is some(line) { script.is_grammatical(line) }
+
   last = @exchanges.last() else return script.first_line()
   script.line_after(last.heard)
 }
@@ -33,21 +35,31 @@ pub fn Day.goodwill(self, family: Family) -> Int {
 
 // The listeners are moved by the translation, and the speakers by the questions they were asked.
 pub fn goodwill_from(exchange: Exchange, family: Family) -> Int {
+  claim never panics
+  claim terminates
+
   if family.language == exchange.heard.language { return warmth_of(exchange.heard) }
   0 - exchange.asked.sum(gap => exchange.intent(gap).awkwardness)
 }
 
 pub fn warmth_of(heard: Sentence) -> Int {
+  proved require script.is_translation(heard)
+
   script.responses_to(heard).sum(response => response.warmth)
 }
 
 // The listeners remember the translation, and the speakers what they said and meant.
 pub fn memories_of(exchange: Exchange, family: Family) -> List<Text> {
+  claim never panics
+  claim terminates
+
   if family.language == exchange.heard.language { return memories_of_hearing(exchange.heard) }
   [exchange.line.memory] + exchange.said.gaps().map(gap => exchange.intent(gap).memory)
 }
 
 fn memories_of_hearing(heard: Sentence) -> List<Text> {
+  proved require script.is_translation(heard)
+
   script.responses_to(heard).map(response => response.memory)
 }
 

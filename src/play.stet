@@ -112,6 +112,8 @@ fn show_sentence(sentence: Sentence) {
 }
 
 fn show_gap(turn: Turn, gap: Distinction) {
+  proved require turn.draft.next_gap() == gap
+
   speaker = turn.remark().speaker.title
   page.paragraph("{turn.draft.original.language.other().title} must say {wording.question(gap)}.")
   page.item("", turn.hint(gap) else "{speaker}'s manner gives nothing away.")
@@ -139,6 +141,8 @@ fn show_question(turn: Turn, gap: Distinction, intent: Intent) {
 }
 
 fn show_delivery(heard: Sentence) {
+  proved require script.is_translation(heard)
+
   listener = script.remark_for(heard.gist).listener
   page.paragraph("You tell {listener.title}, in {heard.language.title}:")
   show_sentence(heard)

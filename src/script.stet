@@ -1,6 +1,6 @@
 // The scenes in order, and how listeners take what they hear. Nothing here is told the day or the
 // original of a translation, so a reaction can't depend on either.
-import ./grammar { Sentence }
+import ./grammar { Language, Mark, Sentence }
 import ./phrasebook { Gist }
 import ./story { Line, Remark, Response, Scene }
 import ./scenes/barrier
@@ -25,25 +25,67 @@ pub fn scene_index(gist: Gist) -> Int {
 }
 
 pub fn remark_for(gist: Gist) -> Remark {
+  claim never panics
+  claim result.gist == gist
+
+  // The script has no holes: whichever way a gap is filled, the remark has a reading for it.
+  claim every mark: Mark {
+    if result.speaker.family.language.other().required(gist).has(mark.distinction) {
+      result.readings.any(reading => reading.mark == mark)
+    }
+  }
+
   scenes[scene_index(gist)].remarks.first_where(remark => remark.gist == gist)
     else panic("every gist is in a scene")
 }
 
+pub fn speakers_language(gist: Gist) -> Language { remark_for(gist).speaker.family.language }
+
+// Whether the line has just the marks that its speaker's language requires.
+pub fn is_grammatical(line: Line) -> Bool {
+  line.marks.map(mark => mark.distinction) == speakers_language(line.gist).required(line.gist)
+}
+
+// Whether the sentence is in the language that its speaker doesn't speak.
+pub fn is_translation(sentence: Sentence) -> Bool {
+  sentence.language != speakers_language(sentence.gist)
+}
+
 pub fn sentence_for(line: Line) -> Sentence {
-  Sentence.of(remark_for(line.gist).speaker.family.language, line.gist, line.marks)
+  proved require is_grammatical(line)
+  claim never panics
+  claim result.language == speakers_language(line.gist)
+  claim result.gist == line.gist and result.marks == line.marks
+
+  Sentence.of(speakers_language(line.gist), line.gist, line.marks)
     else panic("the relatives speak their own language correctly")
 }
 
 pub fn responses_to(heard: Sentence) -> List<Response> {
+  proved require is_translation(heard)
+  claim never panics
+  claim every response in result {
+    if response.reply is some(line) { is_grammatical(line) }
+  }
+
   remark = remark_for(heard.gist)
   if remark.plain_response is some(response) { return [response] }
   heard.marks.map(mark => remark.reading(mark).if_heard)
 }
 
-pub fn first_line() -> Line { scenes[0].opening }
+pub fn first_line() -> Line {
+  claim is_grammatical(result)
+
+  scenes[0].opening
+}
 
 // The listener's reply, or else the opening of the next scene. It's none at the end of the day.
 pub fn line_after(heard: Sentence) -> Line? {
+  proved require is_translation(heard)
+  claim never panics
+  claim terminates
+  claim if result is some(line) { is_grammatical(line) }
+
   replies = responses_to(heard).filter_map(response => response.reply)
   replies.first() else scenes.get(scene_index(heard.gist) + 1)?.opening
 }

@@ -47,6 +47,10 @@ pub data Remark {
 }
 
 pub fn Remark.reading(self, mark: Mark) -> Reading {
+  proved require @readings.any(reading => reading.mark == mark)
+  claim never panics
+  claim result.mark == mark and @readings.has(result)
+
   @readings.first_where(reading => reading.mark == mark)
     else panic("a remark has a reading for every mark of every gap")
 }

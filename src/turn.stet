@@ -11,9 +11,11 @@ pub type Turn {
   pub readonly asked: List<Distinction> = [],
 }
   claim @draft.original.gist == @line.gist and @draft.original.marks == @line.marks
+  claim @draft.original.language == script.speakers_language(@line.gist)
   claim every gap in @asked { @draft.marks.has(Secret.of(@day, @line.gist, gap).mark) }
 
 pub fn Turn.new(day: DayNumber, line: Line) -> Turn {
+  proved require script.is_grammatical(line)
   claim result.day == day and result.line == line
   claim result.draft.marks.is_empty() and result.asked.is_empty()
 
@@ -23,6 +25,8 @@ pub fn Turn.new(day: DayNumber, line: Line) -> Turn {
 pub fn Turn.remark(self) -> Remark { script.remark_for(@line.gist) }
 
 pub fn Turn.hint(self, gap: Distinction) -> Text? {
+  proved require @draft.next_gap() == gap
+
   secret = Secret.of(@day, @line.gist, gap)
   if secret.is_hinted { @remark().reading(secret.mark).if_meant.hint } else { none }
 }
@@ -58,6 +62,7 @@ pub type Exchange {
   pub readonly asked: List<Distinction>,
 }
   claim @said.gist == @line.gist and @said.marks == @line.marks
+  claim @said.language == script.speakers_language(@line.gist)
   claim @heard.gist == @said.gist and @heard.language != @said.language
   claim every gap in @asked { @heard.marks.has(Secret.of(@day, @line.gist, gap).mark) }
 
@@ -73,4 +78,9 @@ pub fn Exchange.remark(self) -> Remark { script.remark_for(@heard.gist) }
 
 pub fn Exchange.meant(self, gap: Distinction) -> Mark { Secret.of(@day, @line.gist, gap).mark }
 
-pub fn Exchange.intent(self, gap: Distinction) -> Intent { @remark().reading(@meant(gap)).if_meant }
+pub fn Exchange.intent(self, gap: Distinction) -> Intent {
+  proved require @said.gaps().has(gap)
+  claim never panics
+
+  @remark().reading(@meant(gap)).if_meant
+}
