@@ -1,5 +1,6 @@
 // What a translation added to its original, and what it lost.
 import ./grammar { Mark, Sentence }
+import ./secret { Secret }
 import ./turn { Exchange }
 
 pub fn lost(exchange: Exchange) -> List<Mark> {
@@ -22,6 +23,7 @@ pub fn added(exchange: Exchange) -> List<Mark> {
 
   // Nothing that the interpreter filled in may pass for the speaker's own words.
   claim every mark in exchange.heard.marks { result.has(mark) }
+  claim result == exchange.heard.marks
 
   marks_only_in(exchange.heard, exchange.said)
 }
@@ -33,7 +35,16 @@ fn marks_only_in(sentence: Sentence, other: Sentence) -> List<Mark> {
 // Where an added mark came from.
 pub type Origin = asked | as_meant | unmeant(meant: Mark)
 
+// The claims go back to the day's secret, so that a slip in `Exchange.meant` can't hide in both.
+spec fn really_meant(exchange: Exchange, mark: Mark) -> Mark {
+  Secret.of(exchange.day, exchange.said.gist, mark.distinction).mark
+}
+
 pub fn origin(exchange: Exchange, mark: Mark) -> Origin {
+  // A mark is called unmeant just when the speaker meant another, and that's the one it names.
+  claim (result is :unmeant(_)) == (mark != really_meant(exchange, mark))
+  claim if result is :unmeant(named) { named == really_meant(exchange, mark) }
+
   // A player who asked is never blamed for the answer.
   claim if exchange.heard.marks.has(mark) {
     (result is :asked) == exchange.asked.has(mark.distinction)
@@ -45,5 +56,9 @@ pub fn origin(exchange: Exchange, mark: Mark) -> Origin {
 }
 
 pub fn count_unmeant(exchanges: [Exchange]) -> Int {
+  claim result == exchanges.sum(
+    exchange => exchange.heard.marks.count(mark => mark != really_meant(exchange, mark))
+  )
+
   exchanges.sum(exchange => added(exchange).count(mark => origin(exchange, mark) is :unmeant(_)))
 }

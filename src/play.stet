@@ -61,6 +61,11 @@ fn fill_gaps(edit turn: Turn, edit input: io.Reader) -> Bool {
   claim if succeeds and result { turn.draft.next_gap() is none }
   claim turn.day == old turn.day and turn.line == old turn.line
 
+  // The answer that's shown for a question is the one that the speaker has just given.
+  claim before show_question(_, gap, intent) {
+    last Turn.ask(_, gap) returned answer and answer == intent
+  }
+
   var needs_menu = true
   while turn.draft.next_gap() is some(gap) {
     if needs_menu { show_gap(turn, gap) }

@@ -1,5 +1,6 @@
 // The interpreting of one remark: the player fills its gaps, and then it's delivered.
 import ./grammar { Distinction, Draft, Mark, Sentence }
+import ./phrasebook { Gist }
 import ./script
 import ./secret { DayNumber, Secret }
 import ./story { Intent, Line, Remark }
@@ -24,8 +25,16 @@ pub fn Turn.new(day: DayNumber, line: Line) -> Turn {
 
 pub fn Turn.remark(self) -> Remark { script.remark_for(@line.gist) }
 
+// What the script has for the mark that the speaker really meant.
+pub spec fn true_intent(day: DayNumber, gist: Gist, gap: Distinction) -> Intent? {
+  meant = Secret.of(day, gist, gap).mark
+  script.remark_for(gist).readings.first_where(reading => reading.mark == meant)?.if_meant
+}
+
 pub fn Turn.hint(self, gap: Distinction) -> Text? {
   proved require @draft.next_gap() == gap
+  claim (result is not none) == Secret.of(@day, @line.gist, gap).is_hinted
+  claim if result is some(hint) { hint == true_intent(@day, @line.gist, gap)?.hint }
 
   secret = Secret.of(@day, @line.gist, gap)
   if secret.is_hinted { @remark().reading(secret.mark).if_meant.hint } else { none }
@@ -45,6 +54,7 @@ pub fn Turn.ask(edit self, gap: Distinction) -> Intent {
   proved require @draft.next_gap() == gap
   claim @draft.marks == old @draft.marks + [Secret.of(@day, @line.gist, gap).mark]
   claim @asked == old @asked + [gap]
+  claim result == true_intent(@day, @line.gist, gap)
   claim @day == old @day and @line == old @line
 
   meant = Secret.of(@day, @line.gist, gap).mark
@@ -81,6 +91,7 @@ pub fn Exchange.meant(self, gap: Distinction) -> Mark { Secret.of(@day, @line.gi
 pub fn Exchange.intent(self, gap: Distinction) -> Intent {
   proved require @said.gaps().has(gap)
   claim never panics
+  claim result == true_intent(@day, @line.gist, gap)
 
   @remark().reading(@meant(gap)).if_meant
 }
