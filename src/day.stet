@@ -3,10 +3,11 @@ import ./grammar { Sentence }
 import ./script
 import ./secret { DayNumber }
 import ./story { Family, Line }
-import ./turn { Exchange }
+import ./turn { Exchange, true_intent }
 
 pub type Day { pub readonly number: DayNumber, pub readonly exchanges: List<Exchange> = [] }
   claim every exchange in @exchanges { exchange.day == @number }
+  claim if @exchanges.size > 0 { @exchanges[0].line == script.first_line() }
   // Each remark follows from the translation before it, and from nothing else.
   claim every at in 1..@exchanges.size {
     script.line_after(@exchanges[at - 1].heard) == @exchanges[at].line
@@ -33,17 +34,48 @@ pub fn Day.goodwill(self, family: Family) -> Int {
   @exchanges.sum(exchange => goodwill_from(exchange, family))
 }
 
+// What the script gives for the marks that were heard, or for a remark that has none.
+spec fn scripted_warmth(heard: Sentence) -> Int {
+  if heard.marks.is_empty() {
+    return script.remark_for(heard.gist).plain_response?.warmth else 0
+  }
+
+  heard.marks.sum(mark => script.scripted_response(heard.gist, mark)?.warmth else 0)
+}
+
+// What the script charges for the true answers to the questions that were asked.
+spec fn scripted_cost(exchange: Exchange) -> Int {
+  exchange.asked.sum(gap => true_intent(exchange.day, exchange.said.gist, gap)?.awkwardness else 0)
+}
+
 // The listeners are moved by the translation, and the speakers by the questions they were asked.
 pub fn goodwill_from(exchange: Exchange, family: Family) -> Int {
   claim never panics
   claim terminates
+  claim result
+    == if family == exchange.remark().listener.family {
+      scripted_warmth(exchange.heard)
+    } else {
+      0 - scripted_cost(exchange)
+    }
+
+  // A player who doesn't ask costs the speakers nothing, and one who does never gains by it.
+  claim if family == exchange.remark().speaker.family { -2 * exchange.asked.size <= result <= 0 }
 
   if family.language == exchange.heard.language { return warmth_of(exchange.heard) }
-  0 - exchange.asked.sum(gap => exchange.intent(gap).awkwardness)
+  0 - cost_of_questions(exchange)
+}
+
+fn cost_of_questions(exchange: Exchange) -> Int {
+  claim result == scripted_cost(exchange)
+  claim 0 <= result <= 2 * exchange.asked.size
+
+  exchange.asked.sum(gap => exchange.intent(gap).awkwardness)
 }
 
 pub fn warmth_of(heard: Sentence) -> Int {
   proved require script.is_translation(heard)
+  claim result == scripted_warmth(heard)
 
   script.responses_to(heard).sum(response => response.warmth)
 }

@@ -27,6 +27,9 @@ pub fn scene_index(gist: Gist) -> Int {
 pub fn remark_for(gist: Gist) -> Remark {
   claim never panics
   claim result.gist == gist
+  claim result.speaker.family != result.listener.family
+  claim (result.plain_response is not none)
+    == result.speaker.family.language.other().required(gist).is_empty()
 
   // The script has no holes: whichever way a gap is filled, the remark has a reading for it.
   claim every mark: Mark {
@@ -61,16 +64,35 @@ pub fn sentence_for(line: Line) -> Sentence {
     else panic("the relatives speak their own language correctly")
 }
 
+// What the script has for a mark that was heard.
+pub spec fn scripted_response(gist: Gist, mark: Mark) -> Response? {
+  remark_for(gist).readings.first_where(reading => reading.mark == mark)?.if_heard
+}
+
 pub fn responses_to(heard: Sentence) -> List<Response> {
   proved require is_translation(heard)
   claim never panics
+  claim result.size == max(heard.marks.size, 1)
+  claim if heard.marks.is_empty() { result[0] == remark_for(heard.gist).plain_response }
+  claim every at, mark in heard.marks { result[at] == scripted_response(heard.gist, mark) }
+
   claim every response in result {
     if response.reply is some(line) { is_grammatical(line) }
   }
 
+  proof replies_are_grammatical(heard.gist)
   remark = remark_for(heard.gist)
   if remark.plain_response is some(response) { return [response] }
   heard.marks.map(mark => remark.reading(mark).if_heard)
+}
+
+// Going through the remarks one at a time keeps the proof of `responses_to` quick.
+proof fn replies_are_grammatical(gist: Gist) {
+  claim every reading in remark_for(gist).readings {
+    if reading.if_heard.reply is some(line) { is_grammatical(line) }
+  } by {
+    cases gist
+  }
 }
 
 pub fn first_line() -> Line {

@@ -14,6 +14,7 @@ pub type Turn {
   claim @draft.original.gist == @line.gist and @draft.original.marks == @line.marks
   claim @draft.original.language == script.speakers_language(@line.gist)
   claim every gap in @asked { @draft.marks.has(Secret.of(@day, @line.gist, gap).mark) }
+  claim every gap in @asked { @asked.count_of(gap) == 1 }
 
 pub fn Turn.new(day: DayNumber, line: Line) -> Turn {
   proved require script.is_grammatical(line)
@@ -75,6 +76,8 @@ pub type Exchange {
   claim @said.language == script.speakers_language(@line.gist)
   claim @heard.gist == @said.gist and @heard.language != @said.language
   claim every gap in @asked { @heard.marks.has(Secret.of(@day, @line.gist, gap).mark) }
+  // No question can be charged for twice.
+  claim every gap in @asked { @asked.count_of(gap) == 1 }
 
 pub fn Turn.finish(self) -> Exchange {
   proved require @draft.next_gap() is none
