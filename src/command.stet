@@ -18,8 +18,20 @@ pub fn Command.keyword(self) -> Str {
   }
 }
 
+spec fn reads_as(typed: [u8], word: [u8]) -> Bool { typed.trim().lower_ascii() == word }
+
 pub fn parse(typed: [u8], gap: Distinction) -> Command? {
   claim if result is some(:supply(mark)) { mark.distinction == gap }
+
+  // Each choice is picked by its word or its number, and by nothing else.
+  claim every at, mark in gap.marks() {
+    (result == :supply(mark))
+      == (reads_as(typed, wording.keyword(mark)) or reads_as(typed, "{at + 1}"))
+  }
+
+  claim (result == :ask) == (reads_as(typed, "ask") or reads_as(typed, "{gap.marks().size + 1}"))
+  claim (result == :help) == reads_as(typed, "help")
+  claim (result == :quit) == reads_as(typed, "quit")
 
   word = typed.trim().lower_ascii()
   for at, choice in menu(gap) {

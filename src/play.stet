@@ -40,6 +40,17 @@ const help = """
 // Plays the day as far as it gets. If the input fails, the day keeps what was delivered before
 // that.
 pub fn run(edit today: Day, edit input: io.Reader) {
+  // What the listeners are shown to hear, and what the day records, is the player's translation.
+  claim before show_delivery(heard) {
+    last Turn.finish returned exchange and exchange.heard == heard
+  }
+
+  claim before Day.record(_, recorded) {
+    last Turn.finish returned exchange and exchange == recorded
+  }
+
+  claim if succeeds { today.next_line() is none or last fill_gaps returned false }
+
   page.heading("Interpreting at Arrivals, day {today.number}")
   page.paragraph(introduction)
   page.paragraph(help)
@@ -60,6 +71,20 @@ pub fn run(edit today: Day, edit input: io.Reader) {
 fn fill_gaps(edit turn: Turn, edit input: io.Reader) -> Bool {
   claim if succeeds and result { turn.draft.next_gap() is none }
   claim turn.day == old turn.day and turn.line == old turn.line
+
+  // A gap is only filled as the latest line says, so a slip neither fills one nor ends the day.
+  claim before command.parse(typed, _) {
+    last io.Reader.read_line returned some(line) and line == typed
+  }
+
+  claim before Turn.supply(_, mark) {
+    last command.parse returned some(:supply(chosen)) and chosen == mark
+  }
+
+  claim before Turn.ask(_, _) { last command.parse returned some(:ask) }
+  claim if succeeds and not result {
+    last io.Reader.read_line returned none or last command.parse returned some(:quit)
+  }
 
   // The answer that's shown for a question is the one that the speaker has just given.
   claim before show_question(_, gap, intent) {
