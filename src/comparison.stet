@@ -11,6 +11,7 @@ pub fn lost(exchange: Exchange) -> List<Mark> {
 
   // The languages share no distinction, so nothing that the speaker marked may go unreported.
   claim every mark in exchange.said.marks { result.has(mark) }
+  claim result.size <= 2
 
   marks_only_in(exchange.said, exchange.heard)
 }
@@ -23,7 +24,7 @@ pub fn added(exchange: Exchange) -> List<Mark> {
 
   // Nothing that the interpreter filled in may pass for the speaker's own words.
   claim every mark in exchange.heard.marks { result.has(mark) }
-  claim result == exchange.heard.marks
+  claim result == exchange.heard.marks and result.size <= 2
 
   marks_only_in(exchange.heard, exchange.said)
 }

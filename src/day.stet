@@ -52,6 +52,7 @@ spec fn scripted_cost(exchange: Exchange) -> Int {
 pub fn goodwill_from(exchange: Exchange, family: Family) -> Int {
   claim never panics
   claim terminates
+  claim -4 <= result <= 4
   claim result
     == if family == exchange.remark().listener.family {
       scripted_warmth(exchange.heard)

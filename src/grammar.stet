@@ -52,6 +52,8 @@ pub fn Sentence.of(language: Language, gist: Gist, marks: [Mark]) -> Sentence? {
 }
 
 pub fn Sentence.mark(self, distinction: Distinction) -> Mark? {
+  claim (result is not none) == @language.required(@gist).has(distinction)
+
   @marks.first_where(mark => mark.distinction == distinction)
 }
 

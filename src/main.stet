@@ -1,4 +1,6 @@
 // arrivals [--day N]
+must not panic
+
 import cli
 import io
 import ./closing

@@ -25,6 +25,8 @@ pub fn spoken(sentence: Sentence) -> Text {
 
 // Keldic runs subject, object, verb, and the verb ends with the evidence.
 fn keldic_words(sentence: Sentence) -> List<Text> {
+  claim result.size > 0 and result[0].size > 0 and result[0].is_ascii()
+
   gist = sentence.gist
   var words = List<Text>()
   for word in gist.subject + gist.object { words.push(word.keldic) }
@@ -35,6 +37,9 @@ fn keldic_words(sentence: Sentence) -> List<Text> {
 
 // Oluan opens with the rank, and runs verb, subject, object. A noun leads its phrase.
 fn oluan_words(sentence: Sentence) -> List<Text> {
+  proved require sentence.language == :oluan
+  claim result.size > 0 and result[0].size > 0 and result[0].is_ascii()
+
   gist = sentence.gist
   rank = sentence.mark(:rank) else panic("every Oluan sentence has a rank")
   var words: List<Text> = [sound(rank), gist.verb.oluan]
@@ -46,6 +51,9 @@ fn oluan_words(sentence: Sentence) -> List<Text> {
 }
 
 fn oluan_word(word: Word, sentence: Sentence) -> Text {
+  proved require sentence.language == :oluan
+  proved require word != :we or sentence.gist.has_we()
+
   if word != :we { return word.oluan }
   sound(sentence.mark(:clusivity) else panic("every Oluan we is inclusive or exclusive"))
 }

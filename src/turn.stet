@@ -15,6 +15,7 @@ pub type Turn {
   claim @draft.original.language == script.speakers_language(@line.gist)
   claim every gap in @asked { @draft.marks.has(Secret.of(@day, @line.gist, gap).mark) }
   claim every gap in @asked { @asked.count_of(gap) == 1 }
+  claim @asked.size <= @draft.marks.size
 
 pub fn Turn.new(day: DayNumber, line: Line) -> Turn {
   proved require script.is_grammatical(line)
@@ -78,6 +79,7 @@ pub type Exchange {
   claim every gap in @asked { @heard.marks.has(Secret.of(@day, @line.gist, gap).mark) }
   // No question can be charged for twice.
   claim every gap in @asked { @asked.count_of(gap) == 1 }
+  claim @asked.size <= @heard.marks.size
 
 pub fn Turn.finish(self) -> Exchange {
   proved require @draft.next_gap() is none
