@@ -1,5 +1,8 @@
 // These tests run the real main on a simulated machine.
+import random
 import server/scenarios { becomes_true, run_command, start_command }
+import ./model
+import ./script
 
 fn with_game(scene: fn()) { scenarios.run(main, autostart: false, scene) }
 
@@ -152,4 +155,54 @@ test "the totals count what the comparison lists" with scenarios {
     expect transcript(1, "seen\nask\nask\nask\n")
       .contains("Lost: 3. Added: 4. Added but never meant: 1.\n")
   })
+}
+
+// Plays the lines through main and through the model, and returns the paragraphs that both showed.
+fn check_against_model(number: DayNumber, typed: [Text]) -> List<Text> {
+  whole = model.paragraphs(transcript(number, typed.map(line => "{line}\n").join("")))
+  start = whole.find("1 of 6: The barrier") else panic("no first scene")
+  end = whole.find("The way home") else panic("no closing")
+  shown = whole[start..end]
+  expected = model.Game(number, typed, rules: whole[start - 3..start]).shown
+  for at, paragraph in expected { expect shown.get(at) == paragraph }
+  expect shown.size == expected.size
+  expected
+}
+
+type Key = seen | heard | up | level | down | wide | narrow | ask | help | quit | pardon
+
+test "any game goes as the model says" (
+  number: DayNumber,
+  keys: List<Key>,
+  choices: List<MenuNumber>,
+) with scenarios {
+  words: List<Text> = keys.map(key => key.name)
+  numbers = choices.map(choice => "{choice}")
+  with_game(() => {
+    _ = check_against_model(number, words)
+
+    // This one reaches the end.
+    round = words.filter(word => word != "quit") + numbers + ["ask"]
+    _ = check_against_model(number, List.filled_by(20, _ => round).flat_map(lines => lines))
+  })
+}
+
+test "every hint, answer and reaction is shown just where the model shows it" with scenarios {
+  var unseen = Set<Text>()
+  for remark in script.scenes.flat_map(scene => scene.remarks) {
+    for reading in remark.readings {
+      unseen.extend([reading.if_meant.hint, reading.if_meant.answer, reading.if_heard.reaction])
+    }
+  }
+
+  with_game(() => {
+    var rng = random.new(1)
+    for number in 1..=100 {
+      typed = List.filled_by(40, _ => if rng.below(2) == 0 { "ask" } else { "{1 + rng.below(3)}" })
+      shown = check_against_model(number, typed).join(" ")
+      unseen.retain(text => not shown.contains(text))
+    }
+  })
+
+  expect unseen.keys() == []
 }
