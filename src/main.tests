@@ -2,6 +2,7 @@
 import random
 import server/scenarios { becomes_true, run_command, start_command }
 import ./model
+import ./players { Player }
 import ./script
 
 fn with_game(scene: fn()) { scenarios.run(main, autostart: false, scene) }
@@ -161,9 +162,8 @@ test "the totals count what the comparison lists" with scenarios {
 fn check_against_model(number: DayNumber, typed: [Text]) -> List<Text> {
   whole = model.paragraphs(transcript(number, typed.map(line => "{line}\n").join("")))
   start = whole.find("1 of 6: The barrier") else panic("no first scene")
-  end = whole.find("The way home") else panic("no closing")
-  shown = whole[start..end]
-  expected = model.Game(number, typed, rules: whole[start - 3..start]).shown
+  shown = whole[start..]
+  expected = model.expected(number, typed, rules: whole[start - 3..start])
   for at, paragraph in expected { expect shown.get(at) == paragraph }
   expect shown.size == expected.size
   expected
@@ -187,11 +187,13 @@ test "any game goes as the model says" (
   })
 }
 
-test "every hint, answer and reaction is shown just where the model shows it" with scenarios {
+test "every hint, answer, reaction and memory is shown just where the model shows it"
+    with scenarios {
   var unseen = Set<Text>()
   for remark in script.scenes.flat_map(scene => scene.remarks) {
     for reading in remark.readings {
-      unseen.extend([reading.if_meant.hint, reading.if_meant.answer, reading.if_heard.reaction])
+      unseen.extend([reading.if_meant.hint, reading.if_meant.answer, reading.if_meant.memory])
+      unseen.extend([reading.if_heard.reaction, reading.if_heard.memory])
     }
   }
 
@@ -205,4 +207,33 @@ test "every hint, answer and reaction is shown just where the model shows it" wi
   })
 
   expect unseen.keys() == []
+}
+
+// The numbers that the player would type.
+fn typed_by(player: Player, number: DayNumber) -> List<Text> {
+  player.play(number).exchanges.flat_map(exchange => exchange.heard.marks.map(mark => {
+    if exchange.asked.has(mark.distinction) { return "ask" }
+    "{1 + (mark.distinction.marks().find(mark) else panic("not in the menu"))}"
+  }))
+}
+
+test "each of the nine endings is given just when the model gives it" with scenarios {
+  var endings = Set<Text>()
+  with_game(() => {
+    for number in 1..=100 {
+      for player in Player.all {
+        shown = check_against_model(number, typed_by(player, number))
+        at = shown.find("The way home") else panic("no closing")
+        endings.add(shown[at + 1])
+      }
+    }
+  })
+
+  expect endings.size == 9
+}
+
+test "wherever the player leaves, the closing is the model's" with scenarios {
+  var typed = List<Text>.filled(each(0..20), each("ask", "1"))
+  if each(false, true) { typed.append(["quit", "1"]) }
+  with_game(() => { _ = check_against_model(3, typed) })
 }

@@ -70,27 +70,41 @@ const embarrassments: List<Text> = [
 // How one gap was filled.
 data Filling { heard: Reading, meant: Reading, was_asked: Bool }
 
-pub type Game {
+data Delivery { scene: Int, line: Line, remark: Remark, fillings: List<Filling> }
+
+type Game {
   day: DayNumber,
   typed: List<Text>,
   rules: List<Text>,
-  pub readonly shown: List<Text> = [],
+  shown: List<Text> = [],
+  delivered: List<Delivery> = [],
 }
 
-// Plays the lines that were typed, from the first scene on. `rules` is what `help` should repeat.
-pub fn Game.new(day: DayNumber, typed: [Text], rules: [Text]) -> Game {
+// What's shown for the lines that were typed, from the first scene on. `help` repeats the `rules`.
+pub fn expected(day: DayNumber, typed: [Text], rules: [Text]) -> List<Text> {
   var game = Game { day, typed, rules }
+  is_finished = game.play()
+  game.shown
+    + ["The way home", ending(game.delivered, is_finished)]
+    + account(game.delivered, "Dorviks")
+    + account(game.delivered, "Amalus")
+    + comparison(game.delivered, day)
+}
+
+// Returns false if the player leaves.
+fn Game.play(edit self) -> Bool {
   for at, scene in scenes {
-    game.shown.append(["{at + 1} of 6: {scene.title}", scene.setting])
+    @shown.append(["{at + 1} of 6: {scene.title}", scene.setting])
     var next: Line? = scene.opening
     while next is some(line) {
       remark = scene.remarks.first_where(remark => remark.gist == line.gist) else panic("no remark")
-      fillings = game.interpret(line, remark) else return game
-      next = game.deliver(remark, fillings)
+      fillings = @interpret(line, remark) else return false
+      @delivered.push(Delivery { scene: at, line, remark, fillings })
+      next = @deliver(remark, fillings)
     }
   }
 
-  game
+  true
 }
 
 // Returns none if the player leaves.
@@ -166,4 +180,133 @@ fn Game.deliver(edit self, remark: Remark, fillings: [Filling]) -> Line? {
   warmth = taken.sum(response => response.warmth)
   @shown.push("{reactions} (The {family_of(remark.listener)} {mood(warmth)}.)")
   taken.filter_map(response => response.reply).first()
+}
+
+fn goodwill(delivered: [Delivery], family: Str) -> Int {
+  var total = 0
+  for Delivery { remark, fillings, .. } in delivered {
+    if family_of(remark.listener) == family {
+      for response in responses(remark, fillings) { total += response.warmth }
+    } else {
+      for filling in fillings {
+        if filling.was_asked { total -= filling.meant.if_meant.awkwardness }
+      }
+    }
+  }
+
+  total
+}
+
+fn count_unmeant(delivered: [Delivery]) -> Int {
+  delivered.flat_map(delivery => delivery.fillings).count(filling => filling.heard != filling.meant)
+}
+
+fn ending(delivered: [Delivery], is_finished: Bool) -> Text {
+  if not is_finished {
+    return "You slip away toward the trains. Behind you, six people begin to mime."
+  }
+
+  goodwills = [goodwill(delivered, "Dorviks"), goodwill(delivered, "Amalus")]
+  unmeant = count_unmeant(delivered)
+  if goodwills.any(total => total <= -1) {
+    "The Dorviks take the van, and the Amalus take a taxi. " + match unmeant {
+      0 => "Thanks to you, they understand each other perfectly."
+      1..=4 => "You will always wonder whether it was something you said."
+      else => "The feud will last for generations, and is largely your own work."
+    }
+  } else if goodwills.all(total => total >= 3) {
+    "They pile into the van, singing two different songs. " + match unmeant {
+      0 => "They meant every word. Nobody remembers that you were there."
+      1..=4 => "It took only a nudge or two, and you are seated at the top table."
+      else => "Each adores a family that you made up. You can never leave them alone."
+    }
+  } else {
+    "They share the van, with the trunk between them. " + match unmeant {
+      0 => "It isn't love, but every word of it is theirs."
+      1..=4 => "A few things will need clearing up before the speeches."
+      else => "You invented half of the conversation, and this is all it bought."
+    }
+  }
+}
+
+fn account(delivered: [Delivery], family: Str) -> List<Text> {
+  var told: List<Text> = ["The day, as the {family} tell it"]
+  if delivered.is_empty() { told.push("We stood and smiled, and understood nothing.") }
+  for scene in delivered.chunks_by(delivery => delivery.scene) {
+    told.push(scene.flat_map(delivery => memories(delivery, family)).join(" "))
+  }
+
+  told.push(match goodwill(delivered, family) {
+    0..=2 => "They are odd people, but we have met odder."
+    total if total >= 3 => "We liked them enormously, and have told everyone."
+    else => "We shall be civil at the wedding, for the children's sake."
+  })
+
+  told
+}
+
+fn memories(delivery: Delivery, family: Str) -> List<Text> {
+  Delivery { line, remark, fillings, .. } = delivery
+  if family_of(remark.listener) == family {
+    return responses(remark, fillings).map(response => response.memory)
+  }
+
+  var told = [line.memory] + fillings.map(filling => filling.meant.if_meant.memory)
+  for Filling { meant, was_asked, .. } in fillings {
+    asking = "The interpreter asked {remark.speaker.title} {question(meant.mark.distinction)}"
+    cost = if was_asked { meant.if_meant.awkwardness } else { 0 }
+    if cost == 1 { told.push("{asking}, which was tactless.") }
+    if cost == 2 {
+      told.push("{asking}, and we wished that the floor would open.")
+    }
+  }
+
+  told
+}
+
+// The languages share no distinction, so all that was marked is lost, and all that's filled is
+// added.
+fn comparison(delivered: [Delivery], day: DayNumber) -> List<Text> {
+  var listed: List<Text> = ["What was added and lost"]
+  if delivered.is_empty() { listed.push("Nothing was translated.") }
+  for at, delivery in delivered { listed.push("{at + 1}. {changes(delivery)}") }
+
+  lost = delivered.sum(delivery => delivery.line.marks.size)
+  added = delivered.sum(delivery => delivery.fillings.size)
+  listed.push(
+    "Lost: {lost}. Added: {added}. Added but never meant: {count_unmeant(delivered)}. "
+      + "To try the same day again, start with --day {day}."
+  )
+
+  listed
+}
+
+fn changes(delivery: Delivery) -> Text {
+  Delivery { line, remark, fillings, .. } = delivery
+  speaker = remark.speaker.title
+  became = spoken_by(remark.listener, line.gist, fillings.map(filling => filling.heard.mark))
+  var entries: List<Text> = [
+    "{speaker} to {remark.listener.title}: {line.gist.english}",
+    "Said: {spoken_by(remark.speaker, line.gist, line.marks)}",
+    "Became: {became}",
+  ]
+
+  for mark in line.marks {
+    entries.push("Lost: {label(mark).meaning} ({label(mark).sound})")
+  }
+
+  if fillings.is_empty() { entries.push("Added: nothing") }
+  for Filling { heard, meant, was_asked } in fillings {
+    source = if was_asked {
+      "which you asked {speaker} for"
+    } else if heard == meant {
+      "as {speaker} meant"
+    } else {
+      "but {speaker} meant \"{label(meant.mark).word}\""
+    }
+
+    entries.push("Added: {label(heard.mark).meaning} ({label(heard.mark).sound}), {source}")
+  }
+
+  entries.join(" ")
 }
