@@ -237,3 +237,19 @@ test "wherever the player leaves, the closing is the model's" with scenarios {
   if each(false, true) { typed.append(["quit", "1"]) }
   with_game(() => { _ = check_against_model(3, typed) })
 }
+
+// The model leaves out the layout and the introduction, so one short game is kept whole.
+const first_scene_of_day_7: [u8] = embed "golden/day7.txt"
+
+test "a short game is printed exactly as it was recorded" with scenarios {
+  with_game(() => {
+    expect transcript(7, "seen\nask\n") == first_scene_of_day_7.utf8()
+  })
+}
+
+test "games with no --day don't all get the same one" with scenarios {
+  with_game(() => {
+    openings = List.filled_by(5, _ => run_command("").stdout)
+    expect Set.of(openings).size > 1
+  })
+}

@@ -82,3 +82,10 @@ test "Hedda's reply depends on how she hears of the soup" {
   replies = translations_of(first_line()).map(heard => (heard.marks[0], line_after(heard)?.gist))
   expect replies == [(:seen, :changed_daughter), (:heard, :long_wait)]
 }
+
+test "a reaction to a we names the kind that was heard" {
+  for reading in Gist.all.flat_map(gist => remark_for(gist).readings) {
+    expect reading.if_heard.reaction.contains(`the wide "we"`) == (reading.mark == :inclusive)
+    expect reading.if_heard.reaction.contains(`the narrow "we"`) == (reading.mark == :exclusive)
+  }
+}
