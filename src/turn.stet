@@ -77,8 +77,8 @@ pub type Exchange {
   claim @said.language == script.speakers_language(@line.gist)
   claim @heard.gist == @said.gist and @heard.language != @said.language
   claim every gap in @asked { @heard.marks.has(Secret.of(@day, @line.gist, gap).mark) }
-  // No question can be charged for twice.
-  claim every gap in @asked { @asked.count_of(gap) == 1 }
+  // A question is about a real gap, and can't be charged for twice.
+  claim every gap in @asked { @said.gaps().has(gap) and @asked.count_of(gap) == 1 }
   claim @asked.size <= @heard.marks.size
 
 pub fn Turn.finish(self) -> Exchange {
