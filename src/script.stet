@@ -86,12 +86,10 @@ pub fn responses_to(heard: Sentence) -> List<Response> {
   heard.marks.map(mark => remark.reading(mark).if_heard)
 }
 
-// Going through the remarks one at a time keeps the proof of `responses_to` quick.
+// Settling this apart from any one sentence keeps the proof of `responses_to` quick.
 proof fn replies_are_grammatical(gist: Gist) {
   claim every reading in remark_for(gist).readings {
     if reading.if_heard.reply is some(line) { is_grammatical(line) }
-  } by {
-    cases gist
   }
 }
 
