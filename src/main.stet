@@ -19,9 +19,9 @@ Options is cli.Cli { day as "--day N" }
 const random_days = 9999
 
 fn main() -> u8 {
-  // A day that begins is always closed, even if the input fails.
-  claim after play.run(_, _) returned _ { closing.show called }
-  claim after play.run(_, _) failed _ { closing.show called }
+  // A day that begins is always closed as it was played, even if the input fails.
+  claim after play.run(played, _) returned _ { closing.show(played) called }
+  claim after play.run(played, _) failed _ { closing.show(played) called }
 
   options = cli.read<Options>("arrivals") catch e { return cli.report(e) }
   number = options.day else (1 + Random.below(random_days))
