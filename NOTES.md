@@ -5,6 +5,8 @@
   ask the speaker for it. The answer is true, but the speaker's family may resent the question.
 - Is a distinction "added" if the player guessed it rightly, or asked for it? Here it is, since the
   original sentence didn't say it. The comparison says where each addition came from.
+- Is Ctrl-C one of the ways that a day ends, in rule 6? Here it isn't: it stops the program at once,
+  as it does any other, and prints no accounts. `quit` and Ctrl-D do print them.
 
 ## Rules that must always hold
 1. My translation always fills every distinction that its language requires, once, and no other.

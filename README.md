@@ -30,21 +30,40 @@ input, skips to the accounts. For example, `echo seen | tmp/main --day 1` has th
 
 ## What's proved
 
-- A translation fills each distinction that its language requires, once, and no other.
+- A translation fills each distinction that its language requires, once, and no other. Which
+  sentences are facts, or have a "we", is taken from the phrasebook.
 - It says the same thing as its original, in the other language, with just the distinctions that
-  were filled in. One that you ask for is filled with what the speaker meant.
+  were filled in. A gap is only filled by the choice that you last typed, by its word or its number.
+- A gap that you ask about is filled with what the speaker meant. The answer, and any hint, is the
+  one that the script has for that meaning. Printing them is only tested.
 - The next remark, and the listeners' goodwill and memory of a sentence, depend only on its
   translation: not on the original, on what was meant, or on what you asked.
+- A sentence moves its listeners' goodwill by what the script gives for the marks that they heard.
+  It costs the speakers just what the script charges for your questions, once each. Adding that up
+  over the day is only tested.
 - The lists of what was added and lost have exactly the distinctions that are in one sentence and
-  not the other, once each. An answer that you asked for is never classed as your mistake.
+  not the other, once each. An addition is classed and counted as unmeant just when the speaker
+  meant something else, so an answer that you asked for never is.
+- Once a day has begun, the steps that print both accounts and the comparison are run on it, whether
+  you finish, quit or the input ends or fails. What they print is only tested. A signal such as
+  Ctrl-C stops the program without them.
+- The script has a hint, an answer and a reaction for every way to fill every gap, and the game
+  never panics. It can still run out of memory, since a typed line may be of any length.
 
 ## What's only tested
 
-- All that's printed, including the invented words, reactions, accounts, totals and endings. The
-  printed comparison is checked against the sentences that were spoken, in generated games.
-- That what you type picks the choice that you meant, a slip costs nothing, and hints are truthful.
-- That the script has a reaction for every translation, and always reaches its end. A test walks
-  every branch. A hole in the script would stop the program with a panic.
+- All that's printed. From the first scene on, whole games are compared word for word with a plain
+  model, src/model.tests, which has its own copy of the rules and labels. They include generated
+  games, every hint, answer and reaction, all nine endings, and leaving at each prompt.
+- The invented words, the introduction and the layout, which the model doesn't check, by examples.
+  One is a recorded game: if you reword it, record it again with
+  `printf 'seen\nask\n' | tmp/main --day 7 > src/golden/day7.txt`, and read the difference.
+- That a slip or `help` changes nothing else in the game.
+- That the script always moves forward and reaches its end. A test walks every branch.
+- The odds of each meaning and hint, and that a day's number keeps its meaning. The proofs take
+  "what the speaker meant" to be whatever was drawn for that day.
+
+Nothing checks that the writing itself is apt, such as whether a hint's words suggest its meaning.
 
 ## The code
 
