@@ -1,4 +1,5 @@
 import system { FakeDisk }
+import tasks
 
 // Gives the program what was typed, and then fails.
 shared type BrokenKeyboard { typed: List<u8> }
@@ -24,4 +25,39 @@ test "what was delivered before the input failed is kept"
   var today = Day(1), input = io.stdin()
   expect run(edit today, edit input) fails io.Error { .. }
   expect today.exchanges.map(exchange => exchange.heard.marks) == [[:heard]]
+}
+
+// Gives the program `repeats` x's, which it never holds itself, and then what was typed.
+shared type StuckKeyboard { repeats: Size, typed: List<u8> }
+
+StuckKeyboard is Stdin {
+  fn read(edit self, _max_bytes: Int) -> Stdin.read { :failed(:other) }
+
+  fn read_into(edit self, edit into: [u8]) -> Stdin.read_into {
+    if @repeats > 0 {
+      count = min(@repeats, into.size)
+      into[..count].fill('x')
+      @repeats -= count
+      return :ok(count)
+    }
+
+    if @typed.is_empty() { return :ok(0) }
+    into[0] = @typed.remove(0)
+    :ok(1)
+  }
+
+  fn open_file(self) -> Stdin.open_file { :stream }
+
+  fn stat_file(self) -> Stdin.stat_file { :stream }
+}
+
+test "a line that's too long for memory is only a slip"
+    with Stdin = StuckKeyboard { repeats: 64 << 20, typed: copy "\nheard\n".bytes } {
+  delivered = tasks.isolated(limits: tasks.Limits { memory: 4 << 20 }, () => {
+    var today = Day(1), input = io.stdin()
+    run(edit today, edit input)
+    today.exchanges.map(exchange => exchange.heard.marks)
+  })
+
+  expect delivered == [[:heard]]
 }
