@@ -23,6 +23,10 @@ fn main() -> u8 {
   claim after play.run(played, _) returned _ { closing.show(played) called }
   claim after play.run(played, _) failed _ { closing.show(played) called }
 
+  // Input can't use up memory, since it's only ever read in small pieces.
+  claim before io.Reader.read_line(_, max_bytes) { max_bytes <= 65_536 }
+  claim never uses Stdin except [io.stdin, io.Reader.read_line]
+
   options = cli.read<Options>("arrivals") catch e { return cli.report(e) }
   number = options.day else (1 + Random.below(random_days))
   var today = Day(number), input = io.stdin(), exit_code: u8 = 0
