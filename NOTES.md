@@ -26,6 +26,7 @@
 - The ending goes by the less friendly family, and by whether 0, 1 to 4, or more marks were unmeant.
 - A remark whose gaps aren't all filled when the player leaves is never delivered. Neither it nor a
   question about it counts, or appears in an account or the comparison.
-- Case and surrounding spaces are ignored in what's typed. Any other line brings the prompt back.
+- Case and surrounding spaces are ignored in what's typed. Any other line brings the prompt back,
+  and so does one of over 4,096 bytes, counting its ending.
 - The exit code is 0 when the day is finished or left, and 2 for a bad option. Input that can't be
   read ends the day as `quit` does, with both accounts, but with a message and the exit code 2.

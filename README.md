@@ -48,7 +48,9 @@ input, skips to the accounts. For example, `echo seen | tmp/main --day 1` has th
   you finish, quit or the input ends or fails. What they print is only tested. A signal such as
   Ctrl-C stops the program without them.
 - The script has a hint, an answer and a reaction for every way to fill every gap, and the game
-  never panics. It can still run out of memory, since a typed line may be of any length.
+  never panics.
+- Input is only read in small pieces, however long a line is. That the pieces aren't kept is only
+  tested.
 
 ## What's only tested
 

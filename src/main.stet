@@ -25,7 +25,8 @@ fn main() -> u8 {
 
   // Input can't use up memory, since it's only ever read in small pieces.
   claim before io.Reader.read_line(_, max_bytes) { max_bytes <= 65_536 }
-  claim never uses Stdin except [io.stdin, io.Reader.read_line]
+  claim before io.Reader.fill(_, bytes) { bytes <= 65_536 }
+  claim never uses Stdin except [io.stdin, io.Reader.read_line, io.Reader.fill]
 
   options = cli.read<Options>("arrivals") catch e { return cli.report(e) }
   number = options.day else (1 + Random.below(random_days))

@@ -34,6 +34,23 @@ test "a slip only brings the prompt back" with scenarios {
   })
 }
 
+// The lengths straddle the longest line that's read, and the sizes of the reader's buffer.
+test "a line of over 4,096 bytes is one slip, even if it ends with a choice" with scenarios {
+  size = each(4095, 4096, 4097, 4098, 8192, 8193, 65_536, 200_000)
+  ending = each("\n", "\r\n")
+  with_game(() => {
+    long_line = "seen{ending}".pad_start(size)
+    meant = if size <= 4096 { "seen\n" } else { "pardon\n" }
+    expect transcript(1, "{long_line}heard\nup\n") == transcript(1, "{meant}heard\nup\n")
+  })
+}
+
+test "the input may end in the middle of a long line" with scenarios {
+  with_game(() => {
+    expect transcript(1, "seen\n" + "x".repeat(10_000)) == transcript(1, "seen\nx\n")
+  })
+}
+
 test "help repeats the rules and the gap" with scenarios {
   with_game(() => {
     shown = transcript(1, "help\n")

@@ -1,6 +1,6 @@
 // Plays a day with the person at the terminal.
 import io
-import ./command
+import ./command { Command }
 import ./day { Day }
 import ./grammar { Distinction, Sentence }
 import ./page
@@ -9,6 +9,9 @@ import ./speech
 import ./story { Awkwardness, Intent, Line }
 import ./turn { Turn }
 import ./wording
+
+// A terminal doesn't take a longer line than this, counting its ending.
+const max_line_bytes = 4096
 
 const introduction = """
   Runa Dorvik is marrying Teo Amalu. They courted in a third language, and have
@@ -95,8 +98,7 @@ fn fill_gaps(edit turn: Turn, edit input: io.Reader) -> Bool {
   while turn.draft.next_gap() is some(gap) {
     if needs_menu { show_gap(turn, gap) }
     show_prompt(gap)
-    typed = input.read_line() else return false
-    choice = command.parse(typed, gap)
+    choice = read_choice(edit input, gap)
     needs_menu = choice is not none
     match choice {
       some(:supply(mark)) => turn.supply(mark)
@@ -111,6 +113,28 @@ fn fill_gaps(edit turn: Turn, edit input: io.Reader) -> Bool {
   }
 
   true
+}
+
+// Reads one line, and returns none if it's a slip. The end of the input counts as `quit`.
+fn read_choice(edit input: io.Reader, gap: Distinction) -> Command? {
+  claim if succeeds and result is some(:supply(mark)) { mark.distinction == gap }
+
+  line = input.read_line(max_line_bytes) catch io.Error { reason: :too_large, .. } {
+    skip_line(edit input)
+    return none
+  }
+
+  typed = line else return :quit
+  command.parse(typed, gap)
+}
+
+// Drops the rest of a line, a buffer at a time.
+fn skip_line(edit input: io.Reader) {
+  while input.fill(1) > 0 {
+    end = input.buffered().find('\n')
+    input.skip(end.map(at => at + 1) else input.buffered().size)
+    if end is not none { return }
+  }
 }
 
 fn show_scene_opened_by(line: Line) {

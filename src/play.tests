@@ -41,7 +41,7 @@ StuckKeyboard is Stdin {
       return :ok(count)
     }
 
-    if @typed.is_empty() { return :ok(0) }
+    if @typed.is_empty() { return :closed }
     into[0] = @typed.remove(0)
     :ok(1)
   }
