@@ -47,6 +47,11 @@ expect parse("3", :rank) == :supply(:down)
 expect parse("3", :evidence) == :ask
 expect parse("QUIT", :rank) == :quit
 
+test "any kind of space around a choice is ignored" {
+  space = each("\u{a0}", "\u{2009}", "\u{202f}", "\u{3000}")
+  expect parse("{space}seen{space}", :evidence) == :supply(:seen)
+}
+
 test "anything else is refused, even a mark for another gap" {
   expect parse(each("", "0", "5", "-1", "seen", "up down", "99999999999999999999"), :rank) is none
 }
