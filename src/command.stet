@@ -1,4 +1,5 @@
 // Reads what the player types at a gap.
+import unicode
 import ./grammar { Distinction, Mark }
 import ./wording
 
@@ -18,7 +19,9 @@ pub fn Command.keyword(self) -> Str {
   }
 }
 
-spec fn reads_as(typed: [u8], word: [u8]) -> Bool { typed.trim().lower_ascii() == word }
+spec fn reads_as(typed: [u8], word: [u8]) -> Bool {
+  unicode.trim(typed.utf8_lossy()).bytes.lower_ascii() == word
+}
 
 pub fn parse(typed: [u8], gap: Distinction) -> Command? {
   claim if result is some(:supply(mark)) { mark.distinction == gap }
@@ -33,7 +36,7 @@ pub fn parse(typed: [u8], gap: Distinction) -> Command? {
   claim (result == :help) == reads_as(typed, "help")
   claim (result == :quit) == reads_as(typed, "quit")
 
-  word = typed.trim().lower_ascii()
+  word = unicode.trim(typed.utf8_lossy()).bytes.lower_ascii()
   for at, choice in menu(gap) {
     if word == choice.keyword().bytes or word == "{at + 1}".bytes { return choice }
   }
