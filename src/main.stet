@@ -7,6 +7,7 @@ import ./closing
 import ./day { Day }
 import ./play
 import ./secret { DayNumber }
+import ./turn { Turn }
 
 // Interpret between two families who are meeting at the airport.
 data Options {
@@ -22,6 +23,10 @@ fn main() -> u8 {
   // A day that begins is always closed as it was played, even if the input fails.
   claim after play.run(played, _) returned _ { closing.show(played) called }
   claim after play.run(played, _) failed _ { closing.show(played) called }
+
+  // Nothing fills a gap behind the player's back.
+  claim never uses Turn.supply except [play.fill_gaps]
+  claim never uses Turn.ask except [play.fill_gaps]
 
   // Input can't use up memory, since it's only ever read in small pieces.
   claim before io.Reader.read_line(_, max_bytes) { max_bytes <= 65_536 }

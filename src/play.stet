@@ -53,6 +53,7 @@ pub fn run(edit today: Day, edit input: io.Reader) {
   }
 
   claim if succeeds { today.next_line() is none or last fill_gaps returned false }
+  claim never uses Stdin except [read_choice]
 
   page.heading("Interpreting at Arrivals, day {today.number}")
   page.paragraph(introduction)
@@ -70,24 +71,31 @@ pub fn run(edit today: Day, edit input: io.Reader) {
   }
 }
 
+spec fn is_choice_unused() -> Bool {
+  (after Turn.supply(_, _) returned _ { read_choice called })
+    and (after Turn.ask(_, _) returned _ { read_choice called })
+}
+
 // Returns false if the player leaves first.
 fn fill_gaps(edit turn: Turn, edit input: io.Reader) -> Bool {
   claim if succeeds and result { turn.draft.next_gap() is none }
   claim turn.day == old turn.day and turn.line == old turn.line
 
-  // A gap is only filled as the latest line says, so a slip neither fills one nor ends the day.
-  claim before command.parse(typed, _) {
-    last io.Reader.read_line returned some(line) and line == typed
-  }
-
+  // A gap is only filled as the latest line says, and one line never fills two.
   claim before Turn.supply(_, mark) {
-    last command.parse returned some(:supply(chosen)) and chosen == mark
+    last read_choice(_, mark.distinction) returned some(:supply(chosen))
+      and chosen == mark
+      and is_choice_unused()
   }
 
-  claim before Turn.ask(_, _) { last command.parse returned some(:ask) }
-  claim if succeeds and not result {
-    last io.Reader.read_line returned none or last command.parse returned some(:quit)
+  claim before Turn.ask(_, gap) {
+    last read_choice(_, gap) returned some(:ask) and is_choice_unused()
   }
+
+  // No choice is ignored, and a slip never ends the day.
+  claim after read_choice(_, _) returned some(:supply(mark)) { Turn.supply(_, mark) called }
+  claim after read_choice(_, gap) returned some(:ask) { Turn.ask(_, gap) called }
+  claim if succeeds and not result { last read_choice returned some(:quit) }
 
   // The answer that's shown for a question is the one that the speaker has just given.
   claim before show_question(_, gap, intent) {
@@ -118,6 +126,17 @@ fn fill_gaps(edit turn: Turn, edit input: io.Reader) -> Bool {
 // Reads one line, and returns none if it's a slip. The end of the input counts as `quit`.
 fn read_choice(edit input: io.Reader, gap: Distinction) -> Command? {
   claim if succeeds and result is some(:supply(mark)) { mark.distinction == gap }
+  claim io.Reader.read_line.calls.size == 1
+  claim before io.Reader.read_line(_, max_bytes) { max_bytes >= 4096 }
+  claim before command.parse(typed, _) {
+    last io.Reader.read_line returned some(line) and line == typed
+  }
+
+  claim if succeeds {
+    (last command.parse(_, gap) returned choice and choice == result)
+      or (last io.Reader.read_line returned none and result == :quit)
+      or (io.Reader.read_line failed io.Error { reason: :too_large, .. } and result is none)
+  }
 
   line = input.read_line(max_line_bytes) catch io.Error { reason: :too_large, .. } {
     skip_line(edit input)
