@@ -40,12 +40,16 @@ input, skips to the accounts. For example, `echo seen | tmp/main --day 1` has th
   one that the script has for that meaning. Printing them is only tested.
 - The next remark, and the listeners' goodwill and memory of a sentence, depend only on its
   translation: not on the original, on what was meant, or on what you asked.
+- If the script has a reply to a mark that was heard, that reply is the next remark. No scene is
+  skipped, and the talk only runs out in the last one.
 - A sentence moves its listeners' goodwill by what the script gives for the marks that they heard.
   It costs the speakers just what the script charges for your questions, once each. Adding that up
   over the day is only tested.
 - The lists of what was added and lost have exactly the distinctions that are in one sentence and
   not the other, once each. An addition is classed and counted as unmeant just when the speaker
   meant something else, so an answer that you asked for never is.
+- The steps that show a translation and add it to the day are run on each one that's finished, and
+  the day ends with as many sentences as were added to it.
 - Once a day has begun, the steps that print both accounts and the comparison are run on it, whether
   you finish, quit or the input ends or fails. What they print is only tested. A signal such as
   Ctrl-C stops the program without them.

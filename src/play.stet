@@ -52,6 +52,13 @@ pub fn run(edit today: Day, edit input: io.Reader) {
     last Turn.finish returned exchange and exchange == recorded
   }
 
+  // Every translation is both shown and recorded, and none is forgotten, however the day ends.
+  claim after Turn.finish(_) returned exchange {
+    show_delivery(exchange.heard) called and Day.record(_, exchange) called
+  }
+
+  claim today.exchanges.size == old today.exchanges.size + Day.record.calls.size
+
   claim if succeeds { today.next_line() is none or last fill_gaps returned false }
   claim never uses Stdin except [read_choice]
 

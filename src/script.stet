@@ -106,6 +106,17 @@ pub fn line_after(heard: Sentence) -> Line? {
   claim terminates
   claim if result is some(line) { is_grammatical(line) }
 
+  // The listener's reply to what they heard is never passed over.
+  claim every mark in heard.marks {
+    if scripted_response(heard.gist, mark)?.reply is some(reply) { result == reply }
+  }
+
+  // No scene is skipped or gone back to, and the day only ends in the last.
+  claim match result {
+    some(line) => 0 <= scene_index(line.gist) - scene_index(heard.gist) <= 1
+    none => scene_index(heard.gist) == scenes.size - 1
+  }
+
   replies = responses_to(heard).filter_map(response => response.reply)
   replies.first() else scenes.get(scene_index(heard.gist) + 1)?.opening
 }
