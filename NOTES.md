@@ -6,7 +6,9 @@
 - Is a distinction "added" if the player guessed it rightly, or asked for it? Here it is, since the
   original sentence didn't say it. The comparison says where each addition came from.
 - Is Ctrl-C one of the ways that a day ends, in rule 6? Here it isn't: it stops the program at once,
-  as it does any other, and prints no accounts. `quit` and Ctrl-D do print them.
+  as it does any other, and prints no accounts. `quit` and Ctrl-D do print them. The alternative is
+  to treat it as `quit`, so that pressing it by mistake loses nothing that was played, at the price
+  of a few screens of text for someone who wanted out.
 
 ## Rules that must always hold
 1. My translation always fills every distinction that its language requires, once, and no other.
@@ -30,3 +32,5 @@
   and so does one of over 4,096 bytes, counting its ending.
 - The exit code is 0 when the day is finished or left, and 2 for a bad option. Input that can't be
   read ends the day as `quit` does, with both accounts, but with a message and the exit code 2.
+- If the output can't be written, as on a full disk, play goes on, and ends with a message and the
+  exit code 101. A closed pipe stops the program quietly, with 141.

@@ -52,9 +52,9 @@ input, skips to the accounts. For example, `echo seen | tmp/main --day 1` has th
   the day ends with as many sentences as were added to it.
 - Once a day has begun, the steps that print both accounts and the comparison are run on it, whether
   you finish, quit or the input ends or fails. What they print is only tested. A signal such as
-  Ctrl-C stops the program without them.
-- The script has a hint, an answer and a reaction for every way to fill every gap, and the game
-  never panics.
+  Ctrl-C, or a closed pipe, stops the program without them.
+- The script has an entry for every way to fill every gap, and the game never panics. That an
+  entry's hint, answer and reaction aren't blank is only tested.
 - Input is only read in small pieces, however long a line is. That the pieces aren't kept is only
   tested.
 

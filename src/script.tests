@@ -47,11 +47,12 @@ test "a remark has a reading for every mark of every gap, or else a plain respon
   }
 }
 
-test "no two readings share a hint, an answer or a reaction" {
+test "no hint, answer or reaction is blank, or shared by two readings" {
   texts = Gist.all.flat_map(gist => remark_for(gist).readings).flat_map(reading => {
     [reading.if_meant.hint, reading.if_meant.answer, reading.if_heard.reaction]
   })
 
+  expect not texts.any(text => text.is_blank())
   expect Set.of(texts).size == texts.size
 }
 
