@@ -36,6 +36,7 @@ input, skips to the accounts. For example, `echo seen | tmp/main --day 1` has th
   were filled in.
 - A gap is only filled by the choice that you last typed, by its word or its number. One line never
   fills two gaps, and a line that's a choice is never ignored, unless it's over 4,096 bytes long.
+  Finding the end of such a long line is only tested.
 - A gap that you ask about is filled with what the speaker meant. The answer, and any hint, is the
   one that the script has for that meaning. Printing them is only tested.
 - The next remark, and the listeners' goodwill and memory of a sentence, depend only on its

@@ -28,7 +28,7 @@ fn main() -> u8 {
   claim never uses Turn.supply except [play.fill_gaps]
   claim never uses Turn.ask except [play.fill_gaps]
 
-  // Input can't use up memory, since it's only ever read in small pieces.
+  // Input is only ever read in small pieces, so one long line can't use up memory.
   claim before io.Reader.read_line(_, max_bytes) { max_bytes <= 65_536 }
   claim before io.Reader.fill(_, bytes) { bytes <= 65_536 }
   claim never uses Stdin except [io.stdin, io.Reader.read_line, io.Reader.fill]

@@ -78,6 +78,7 @@ pub fn run(edit today: Day, edit input: io.Reader) {
   }
 }
 
+// Whether a choice has been read since a gap was last filled.
 spec fn is_choice_unused() -> Bool {
   (after Turn.supply(_, _) returned _ { read_choice called })
     and (after Turn.ask(_, _) returned _ { read_choice called })
@@ -135,6 +136,7 @@ fn read_choice(edit input: io.Reader, gap: Distinction) -> Command? {
   claim if succeeds and result is some(:supply(mark)) { mark.distinction == gap }
   claim io.Reader.read_line.calls.size == 1
   claim before io.Reader.read_line(_, max_bytes) { max_bytes >= 4096 }
+  claim before skip_line(_) { io.Reader.read_line failed _ }
   claim before command.parse(typed, _) {
     last io.Reader.read_line returned some(line) and line == typed
   }
