@@ -1,36 +1,50 @@
 # Notes
 
 ## Open questions about the spec
-- Who asks the "awkward question"? Here the player does: in place of supplying a distinction, they
-  ask the speaker for it. The answer is true, but the speaker's family may resent the question.
-- Is a distinction "added" if the player guessed it rightly, or asked for it? Here it is, since the
-  original sentence didn't say it. The comparison says where each addition came from.
-- Is Ctrl-C one of the ways that a day ends, in rule 6? Here it isn't: it stops the program at once,
-  as it does any other, and prints no accounts. `quit` and Ctrl-D do print them. The alternative is
-  to treat it as `quit`, so that pressing it by mistake loses nothing that was played, at the price
-  of a few screens of text for someone who wanted out.
+None.
 
 ## Rules that must always hold
 1. My translation always fills every distinction that its language requires, once, and no other.
-2. My translation says what the speaker said, with just the distinctions that I chose or asked for.
+2. My translation says what the speaker said, with just the distinctions that I chose, asked for or
+   corrected.
 3. Listeners react only to my translation, and never to the original or to what the speaker meant.
+   They go only by the one that stands. A corrected one leaves them exactly as if I had said it that
+   way at first, and bluffing or persuading changes nothing for them.
 4. The closing comparison lists exactly what was added or lost in each sentence.
 5. If I ask, I'm told what the speaker really meant, and a hint never misleads me.
 6. A slip of the keyboard costs me nothing, and however the day ends I get both accounts of it.
+7. I'm challenged just when the reaction is 2 or more from the meant one, at most once a sentence,
+   and so never for a faithful translation.
+8. Each family's printed effects add up to its printed goodwill, which is what its account and the
+   ending go by.
 
 ## Other rules
 - Keldic marks evidence only on facts, so "Let us go home" is translated without the player.
 - Every meaning of a gap is equally likely, and about one gap in three has no hint.
-- A question costs the speaker's family 0 to 2 goodwill, depending on what it makes them admit. The
-  listeners don't understand it, so it costs nothing with them.
+- It's the player who asks the awkward question. It costs the speaker's family 0 to 2 goodwill,
+  depending on what it makes them admit. The listeners don't understand it, so it costs nothing with
+  them.
+- A distinction is "added" even if it was asked for, rightly guessed, corrected or adopted.
 - Each mark that's heard moves the listeners' goodwill by -2 to 2. A family starts at 0, and ends
   cold below 0, civil from 0 to 2, and fond from 3.
-- The ending goes by the less friendly family, and by whether 0, 1 to 4, or more marks were unmeant.
+- A challenge goes by the whole sentence, so two unmeant marks may cancel out. It shows what was
+  meant and both families' goodwill, at no cost.
+- Only the speaker's family pays for an answer: 1 for `correct`, nothing for `persuade`, and for
+  `bluff` 1 more than the number of bluffs that it has already had that day.
+- `persuade` is offered only if the reaction was too warm, and the speaker's family hasn't been
+  persuaded that day. Otherwise its word and its number are slips.
+- If the day ends at a challenge, even because the input fails, that translation stands and counts.
+  The challenge costs nothing, and is listed as unanswered.
+- Only the speaker's family's account mentions a challenge. It still tells what they first meant,
+  even if they were persuaded.
+- The ending goes by the less friendly family, and by whether 0, 1 to 4, or more marks were never
+  meant. A mark that was withdrawn by a correction, or adopted by the speaker, isn't one of those.
 - A remark whose gaps aren't all filled when the player leaves is never delivered. Neither it nor a
   question about it counts, or appears in an account or the comparison.
 - Case and surrounding spaces are ignored in what's typed. Any other line brings the prompt back,
   and so does one of over 4,096 bytes, counting its ending.
 - The exit code is 0 when the day is finished or left, and 2 for a bad option. Input that can't be
   read ends the day as `quit` does, with both accounts, but with a message and the exit code 2.
+- Ctrl-C stops the game at once, without accounts. It isn't one of the ways to end a day in rule 6.
 - If the output can't be written, as on a full disk, play goes on, and ends with a message and the
   exit code 101. A closed pipe stops the program quietly, with 141.
