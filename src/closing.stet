@@ -45,6 +45,7 @@ fn show_changes(number: Int, exchange: Exchange) {
     "   Added:  ",
     comparison.added(exchange).map(mark => "{describe(mark)}, {describe_origin(exchange, mark)}"),
   )
+  page.item("   Effect: ", wording.by_family(family => day.goodwill_from(exchange, family)))
 }
 
 fn show_list(label: Str, entries: [Text]) {
@@ -68,5 +69,6 @@ fn show_totals(today: Day) {
   added = today.exchanges.sum(exchange => comparison.added(exchange).size)
   unmeant = comparison.count_unmeant(today.exchanges)
   page.paragraph("Lost: {lost}. Added: {added}. Added but never meant: {unmeant}.")
+  page.item("", "Goodwill: {wording.by_family(family => today.goodwill(family))}.")
   page.item("", "To try the same day again, start with --day {today.number}.")
 }

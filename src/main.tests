@@ -101,13 +101,23 @@ fn expected_comparison(played: Str) -> List<Text> {
   expected
 }
 
-// The comparison's labeled lines, with each mark cut down to its sound.
+// The comparison's lines about words, with each mark cut down to its sound.
 fn printed_comparison(printed: Str) -> List<Text> {
   printed.lines().filter(line => line.starts_with("   ")).filter_map(line => {
     (label, after) = line.trim().cut(':')
+    if label == "Effect" { return none }
     entry = (try after).trim()
     sound = entry.cut('(').1.map(rest => rest.cut(')').0)
     some("{label}: {sound else entry}")
+  })
+}
+
+// The family's number on each line that has this label.
+fn printed_amounts(printed: Str, label: Str, family: Str) -> List<Int> {
+  printed.lines().filter(line => line.trim().starts_with(label)).map(line => {
+    words = line.words().list()
+    at = words.find(family) else panic("no family")
+    words[at + 1].trim_chars(ascii_set(",.")).to_int() else panic("no number")
   })
 }
 
@@ -116,6 +126,10 @@ fn check_comparison(number: DayNumber, input: Str) {
   (played, some(rest)) = shown.cut_text("== What was added and lost") else panic("no comparison")
   expect printed_comparison(rest) == expected_comparison(played)
   expect shown.lines().all(line => line.size <= 78)
+  for family in ["Dorviks", "Amalus"] {
+    effects = printed_amounts(rest, "Effect:", family)
+    expect printed_amounts(rest, "Goodwill:", family) == [effects.sum()]
+  }
 }
 
 type MenuNumber = Int where 1 <= it <= 4

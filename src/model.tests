@@ -197,6 +197,11 @@ fn goodwill(delivered: [Delivery], family: Str) -> Int {
   total
 }
 
+fn goodwill_of_both(delivered: [Delivery]) -> Text {
+  both = "Dorviks +{goodwill(delivered, "Dorviks")}, Amalus +{goodwill(delivered, "Amalus")}"
+  both.replace("+-", "-").replace("+0", "0")
+}
+
 fn count_unmeant(delivered: [Delivery]) -> Int {
   delivered.flat_map(delivery => delivery.fillings).count(filling => filling.heard != filling.meant)
 }
@@ -275,6 +280,7 @@ fn comparison(delivered: [Delivery], day: DayNumber) -> List<Text> {
   added = delivered.sum(delivery => delivery.fillings.size)
   listed.push(
     "Lost: {lost}. Added: {added}. Added but never meant: {count_unmeant(delivered)}. "
+      + "Goodwill: {goodwill_of_both(delivered)}. "
       + "To try the same day again, start with --day {day}."
   )
 
@@ -308,5 +314,6 @@ fn changes(delivery: Delivery) -> Text {
     entries.push("Added: {label(heard.mark).meaning} ({label(heard.mark).sound}), {source}")
   }
 
+  entries.push("Effect: {goodwill_of_both([delivery])}")
   entries.join(" ")
 }

@@ -1,5 +1,6 @@
-// How the grammar is put to the player, in English.
+// How the grammar and the scores are put to the player, in English.
 import ./grammar { Distinction, Mark }
+import ./story { Family }
 
 // The word that the player types for a mark.
 pub table keyword(mark: Mark) -> Str {
@@ -26,4 +27,15 @@ pub table question(gap: Distinction) -> Str {
   :evidence  => "whether it was seen or heard"
   :rank      => "who outranks whom"
   :clusivity => `whether "we" includes the listener`
+}
+
+pub fn signed(amount: Int) -> Text {
+  if amount > 0 { "+{amount}" } else { "{amount}" }
+}
+
+expect [-12, 0, 3].map(amount => signed(amount)) == ["-12", "0", "+3"]
+
+// An amount of goodwill for each family, as in "Dorviks +3, Amalus -4".
+pub fn by_family(amount: fn(Family) -> Int) -> Text {
+  Family.all.map(family => "{family.title} {signed(amount(family))}").join(", ")
 }

@@ -120,12 +120,15 @@ We shall be civil at the wedding, for the children's sake.
    Became: Durn skelda gorm brusk murd-ak.
    Lost:   speaking down, to a junior (ni)
    Added:  seen first-hand (-ak), but Ioma meant "heard"
+   Effect: Dorviks -1, Amalus 0
 
 2. Hedda to Ioma: Your boy has changed my daughter.
    Said:   Durn knut egn skelda vrang-ak.
    Became: Ni fulia kiano eo liwa au.
    Lost:   seen first-hand (-ak)
    Added:  speaking down, to a junior (ni), which you asked Hedda for
+   Effect: Dorviks -2, Amalus -2
 
 Lost: 2. Added: 2. Added but never meant: 1.
+Goodwill: Dorviks -3, Amalus -2.
 To try the same day again, start with --day 7.
