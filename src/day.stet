@@ -34,15 +34,6 @@ pub fn Day.goodwill(self, family: Family) -> Int {
   @exchanges.sum(exchange => goodwill_from(exchange, family))
 }
 
-// What the script gives for the marks that were heard, or for a remark that has none.
-spec fn scripted_warmth(heard: Sentence) -> Int {
-  if heard.marks.is_empty() {
-    return script.remark_for(heard.gist).plain_response?.warmth else 0
-  }
-
-  heard.marks.sum(mark => script.scripted_response(heard.gist, mark)?.warmth else 0)
-}
-
 // What the script charges for the true answers to the questions that were asked.
 spec fn scripted_cost(exchange: Exchange) -> Int {
   exchange.asked.sum(gap => true_intent(exchange.day, exchange.said.gist, gap)?.awkwardness else 0)
@@ -55,7 +46,7 @@ pub fn goodwill_from(exchange: Exchange, family: Family) -> Int {
   claim -4 <= result <= 4
   claim result
     == if family == exchange.remark().listener.family {
-      scripted_warmth(exchange.heard)
+      script.scripted_warmth(exchange.heard)
     } else {
       0 - scripted_cost(exchange)
     }
@@ -63,7 +54,7 @@ pub fn goodwill_from(exchange: Exchange, family: Family) -> Int {
   // A player who doesn't ask costs the speakers nothing, and one who does never gains by it.
   claim if family == exchange.remark().speaker.family { -2 * exchange.asked.size <= result <= 0 }
 
-  if family.language == exchange.heard.language { return warmth_of(exchange.heard) }
+  if family.language == exchange.heard.language { return script.warmth_of(exchange.heard) }
   0 - cost_of_questions(exchange)
 }
 
@@ -72,13 +63,6 @@ fn cost_of_questions(exchange: Exchange) -> Int {
   claim 0 <= result <= 2 * exchange.asked.size
 
   exchange.asked.sum(gap => exchange.intent(gap).awkwardness)
-}
-
-pub fn warmth_of(heard: Sentence) -> Int {
-  proved require script.is_translation(heard)
-  claim result == scripted_warmth(heard)
-
-  script.responses_to(heard).sum(response => response.warmth)
 }
 
 // The listeners remember the translation, and the speakers what they said and meant.

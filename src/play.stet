@@ -229,7 +229,7 @@ fn show_delivery(heard: Sentence) {
   page.paragraph("You tell {listener.title}, in {heard.language.title}:")
   show_sentence(heard)
   page.paragraph(script.responses_to(heard).map(response => response.reaction).join("\n"))
-  page.item("", "(The {listener.family.title} {mood(day.warmth_of(heard))}.)")
+  page.item("", "(The {listener.family.title} {mood(script.warmth_of(heard))}.)")
 }
 
 table embarrassment(awkwardness: Awkwardness) -> Str {

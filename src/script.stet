@@ -120,3 +120,17 @@ pub fn line_after(heard: Sentence) -> Line? {
   replies = responses_to(heard).filter_map(response => response.reply)
   replies.first() else scenes.get(scene_index(heard.gist) + 1)?.opening
 }
+
+// What the script gives for the marks that were heard, or for a remark that has none.
+pub spec fn scripted_warmth(heard: Sentence) -> Int {
+  if heard.marks.is_empty() { return remark_for(heard.gist).plain_response?.warmth else 0 }
+
+  heard.marks.sum(mark => scripted_response(heard.gist, mark)?.warmth else 0)
+}
+
+pub fn warmth_of(heard: Sentence) -> Int {
+  proved require is_translation(heard)
+  claim result == scripted_warmth(heard)
+
+  responses_to(heard).sum(response => response.warmth)
+}
