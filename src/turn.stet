@@ -33,6 +33,11 @@ pub spec fn true_intent(day: DayNumber, gist: Gist, gap: Distinction) -> Intent?
   script.remark_for(gist).readings.first_where(reading => reading.mark == meant)?.if_meant
 }
 
+// What the speaker really meant by each gap.
+pub spec fn true_marks(day: DayNumber, said: Sentence) -> [Mark] {
+  said.gaps().map(gap => Secret.of(day, said.gist, gap).mark)
+}
+
 pub fn Turn.hint(self, gap: Distinction) -> Text? {
   proved require @draft.next_gap() == gap
   claim (result is not none) == Secret.of(@day, @line.gist, gap).is_hinted
@@ -92,6 +97,16 @@ pub fn Turn.finish(self) -> Exchange {
 pub fn Exchange.remark(self) -> Remark { script.remark_for(@heard.gist) }
 
 pub fn Exchange.meant(self, gap: Distinction) -> Mark { Secret.of(@day, @line.gist, gap).mark }
+
+// The translation with every mark as the speaker meant it.
+pub fn Exchange.faithful(self) -> Sentence {
+  claim never panics
+  claim result.language == @heard.language and result.gist == @heard.gist
+  claim result.marks == true_marks(@day, @said)
+
+  Sentence.of(@heard.language, @heard.gist, @said.gaps().map(gap => @meant(gap)))
+    else panic("a speaker means one mark for each gap")
+}
 
 pub fn Exchange.intent(self, gap: Distinction) -> Intent {
   proved require @said.gaps().has(gap)
