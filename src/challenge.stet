@@ -1,6 +1,8 @@
-// When a speaker demands to know what the interpreter said.
+// When a speaker demands to know what the interpreter said, and what each answer costs.
+import ./phrasebook { Gist }
 import ./script
-import ./turn { Exchange, true_marks }
+import ./story { Family }
+import ./turn { Answer, AnswerCost, Exchange, true_marks }
 
 // How a reaction differs from the one that the speaker expected.
 pub type Surprise = too_warm | too_cold
@@ -9,7 +11,7 @@ pub type Surprise = too_warm | too_cold
 spec fn excess_warmth(exchange: Exchange) -> Int {
   gist = exchange.said.gist
   meant = true_marks(exchange.day, exchange.said)
-  exchange.heard.marks.sum(mark => script.scripted_response(gist, mark)?.warmth else 0)
+  exchange.first.marks.sum(mark => script.scripted_response(gist, mark)?.warmth else 0)
     - meant.sum(mark => script.scripted_response(gist, mark)?.warmth else 0)
 }
 
@@ -20,8 +22,46 @@ pub fn surprise(exchange: Exchange) -> Surprise? {
   claim (result == :too_cold) == (excess_warmth(exchange) <= -2)
 
   // A faithful interpreter is never accused.
-  claim if exchange.heard.marks == true_marks(exchange.day, exchange.said) { result is none }
+  claim if exchange.first.marks == true_marks(exchange.day, exchange.said) { result is none }
 
-  excess = script.warmth_of(exchange.heard) - script.warmth_of(exchange.faithful())
+  excess = script.warmth_of(exchange.first) - script.warmth_of(exchange.faithful())
   if excess >= 2 { :too_warm } else if excess <= -2 { :too_cold } else { none }
+}
+
+// A challenge that's waiting for its answer.
+pub data Challenge {
+  exchange: Exchange,
+  surprise: Surprise,
+  bluff_cost: AnswerCost,
+  can_persuade: Bool,
+}
+
+// Returns none if the speaker has no challenge, or has had an answer. `earlier` is the rest of the
+// day so far.
+pub fn Challenge.of(exchange: Exchange, earlier: [Exchange]) -> Challenge? {
+  proved require earlier.size < Gist.all.size
+
+  if exchange.answer is not none { return none }
+  reaction = try surprise(exchange)
+  family = exchange.remark().speaker.family
+  Challenge {
+    exchange,
+    surprise: reaction,
+    bluff_cost: 1 + times_given(earlier, :bluff, family),
+    can_persuade: reaction == :too_warm and times_given(earlier, :persuade, family) == 0,
+  }
+}
+
+fn times_given(exchanges: [Exchange], answer: Answer, family: Family) -> Int {
+  exchanges.count(
+    exchange => exchange.answer == answer and exchange.said.language == family.language
+  )
+}
+
+pub fn Challenge.cost(self, answer: Answer) -> AnswerCost {
+  match answer {
+    :correct => 1
+    :bluff => @bluff_cost
+    :persuade => 0
+  }
 }

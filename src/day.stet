@@ -1,9 +1,10 @@
 // The conversation so far, and what it has done to each family's goodwill.
+import ./challenge { Challenge }
 import ./grammar { Sentence }
 import ./script
 import ./secret { DayNumber }
 import ./story { Family, Line }
-import ./turn { Exchange, true_intent }
+import ./turn { Answer, Exchange, true_intent }
 
 pub type Day { pub readonly number: DayNumber, pub readonly exchanges: List<Exchange> = [] }
   claim every exchange in @exchanges { exchange.day == @number }
@@ -30,6 +31,21 @@ pub fn Day.record(edit self, exchange: Exchange) {
   @exchanges.push(exchange)
 }
 
+// The challenge to the latest translation, until it has been answered.
+pub fn Day.open_challenge(self) -> Challenge? {
+  Challenge.of(try @exchanges.last(), @exchanges[..@exchanges.size - 1])
+}
+
+// Answers the open challenge, and returns its exchange as that leaves it.
+pub fn Day.answer(edit self, answer: Answer) -> Exchange {
+  proved require @open_challenge() is some(open) and (answer != :persuade or open.can_persuade)
+
+  open = @open_challenge() else panic("only a challenge is answered")
+  answered = open.exchange.answered(answer, open.cost(answer))
+  @exchanges[@exchanges.size - 1] = answered
+  answered
+}
+
 pub fn Day.goodwill(self, family: Family) -> Int {
   @exchanges.sum(exchange => goodwill_from(exchange, family))
 }
@@ -39,23 +55,26 @@ spec fn scripted_cost(exchange: Exchange) -> Int {
   exchange.asked.sum(gap => true_intent(exchange.day, exchange.said.gist, gap)?.awkwardness else 0)
 }
 
-// The listeners are moved by the translation, and the speakers by the questions they were asked.
+// The listeners are moved by the translation that stands. The speakers are moved by the questions
+// they were asked, and by the answer to their challenge.
 pub fn goodwill_from(exchange: Exchange, family: Family) -> Int {
   claim never panics
   claim terminates
-  claim -4 <= result <= 4
+  claim -4 - exchange.answer_cost <= result <= 4
   claim result
     == if family == exchange.remark().listener.family {
       script.scripted_warmth(exchange.heard)
     } else {
-      0 - scripted_cost(exchange)
+      0 - scripted_cost(exchange) - exchange.answer_cost
     }
 
-  // A player who doesn't ask costs the speakers nothing, and one who does never gains by it.
-  claim if family == exchange.remark().speaker.family { -2 * exchange.asked.size <= result <= 0 }
+  // Only a question or an answer costs the speakers anything, and the player never gains by either.
+  claim if family == exchange.remark().speaker.family {
+    -2 * exchange.asked.size <= result + exchange.answer_cost <= 0
+  }
 
   if family.language == exchange.heard.language { return script.warmth_of(exchange.heard) }
-  0 - cost_of_questions(exchange)
+  0 - cost_of_questions(exchange) - exchange.answer_cost
 }
 
 fn cost_of_questions(exchange: Exchange) -> Int {
@@ -80,7 +99,8 @@ fn memories_of_hearing(heard: Sentence) -> List<Text> {
   script.responses_to(heard).map(response => response.memory)
 }
 
-// The two exchanges may differ in their originals, in what was meant and in what was asked.
+// The two exchanges may differ in their originals, in what was meant or asked, in what was first
+// delivered and in how a challenge was answered.
 pub proof fn only_the_translation_reaches_listeners(a: Exchange, b: Exchange, listeners: Family) {
   require a.heard == b.heard and listeners.language == a.heard.language
 

@@ -1,4 +1,5 @@
 import ./players { Player }
+import ./turn { Turn }
 
 fn as_listeners(today: Day) -> List<(Line, Int, List<Text>)> {
   today.exchanges.map(exchange => {
@@ -19,10 +20,20 @@ test "asking gets what a mind reader would, and only the speakers mind" (number:
   for family in Family.all { expect asked.goodwill(family) <= guessed.goodwill(family) }
 }
 
-test "a flatterer pleases both families, and a wrecker neither" {
+fn goodwill_as_listeners(today: Day, family: Family) -> Int {
+  today.exchanges
+    .filter(exchange => exchange.remark().listener.family == family)
+    .sum(exchange => goodwill_from(exchange, family))
+}
+
+test "a flatterer pleases both families as listeners, and a wrecker neither" {
   family = each(Family.all)
-  expect Player.wrecker.play(1).goodwill(family) < 0
-  expect Player.flatterer.play(1).goodwill(family) > 0
+  expect goodwill_as_listeners(Player.wrecker.play(1), family) < 0
+  expect goodwill_as_listeners(Player.flatterer.play(1), family) > 0
+}
+
+test "a flatterer's bluffs can cost more than the flattery earns" {
+  expect Player.flatterer.play(1, :bluff).goodwill(:dorvik) == -4
 }
 
 test "the speakers remember what they meant, however it was translated" (number: DayNumber) {
@@ -30,4 +41,47 @@ test "the speakers remember what they meant, however it was translated" (number:
   wrecked = Player.wrecker.play(number).exchanges[0]
   expect memories_of(flattered, :amalu) == memories_of(wrecked, :amalu)
   expect memories_of(flattered, :dorvik) != memories_of(wrecked, :dorvik)
+}
+
+test "bluffing or persuading changes nothing for the listeners" (number: DayNumber) {
+  player = each(Player.flatterer, Player.wrecker, Player.dozer)
+  persuaded = player.play(number, :persuade)
+  expect as_listeners(persuaded) == as_listeners(player.play(number, :bluff))
+  expect persuaded.exchanges.all(exchange => exchange.heard == exchange.first)
+}
+
+test "a correction leaves the listeners as if it had been said at first" (number: DayNumber) {
+  corrected = each(Player.flatterer, Player.wrecker).play(number, :correct)
+  var direct = Day(number)
+  for exchange in corrected.exchanges {
+    var turn = Turn(number, direct.next_line() else panic("the day ended early"))
+    for mark in exchange.heard.marks { turn.supply(mark) }
+    direct.record(turn.finish())
+    expect direct.open_challenge() is none
+  }
+
+  expect as_listeners(corrected) == as_listeners(direct)
+}
+
+fn costs_of(today: Day, answer: Answer, family: Family) -> List<Int> {
+  today.exchanges
+    .filter(exchange => exchange.answer == answer and exchange.remark().speaker.family == family)
+    .map(exchange => 0 - goodwill_from(exchange, family))
+}
+
+test "each family's bluffs get dearer, and its corrections don't" (number: DayNumber) {
+  family = each(Family.all)
+  for at, cost in costs_of(Player.wrecker.play(number, :bluff), :bluff, family) {
+    expect cost == at + 1
+  }
+
+  for cost in costs_of(Player.wrecker.play(number, :correct), :correct, family) { expect cost == 1 }
+}
+
+test "each family is persuaded once, for nothing" {
+  expect costs_of(Player.flatterer.play(7, :persuade), :persuade, each(Family.all)) == [0]
+}
+
+test "nobody is persuaded to be liked less" (number: DayNumber) {
+  expect costs_of(Player.wrecker.play(number, :persuade), :persuade, each(Family.all)) == []
 }

@@ -2,7 +2,7 @@
 import ./day { Day }
 import ./grammar { Distinction, Mark }
 import ./secret { DayNumber, Secret }
-import ./turn { Turn }
+import ./turn { Answer, Turn }
 
 // A mind reader supplies what was meant, a flatterer what pleases most, and a wrecker what pleases
 // least. A pedant asks every time, and a dozer takes the first choice. A matchmaker is faithful,
@@ -24,7 +24,8 @@ fn Player.choice(self, turn: Turn, gap: Distinction) -> Mark? {
   }
 }
 
-pub fn Player.play(self, number: DayNumber) -> Day {
+// The player meets every challenge with `answer`, or bluffs where that isn't offered.
+pub fn Player.play(self, number: DayNumber, answer: Answer = :bluff) -> Day {
   var today = Day(number)
   while today.next_line() is some(line) {
     var turn = Turn(number, line)
@@ -33,6 +34,9 @@ pub fn Player.play(self, number: DayNumber) -> Day {
     }
 
     today.record(turn.finish())
+    if today.open_challenge() is some(open) {
+      _ = today.answer(if answer == :persuade and not open.can_persuade { :bluff } else { answer })
+    }
   }
 
   today

@@ -70,13 +70,27 @@ pub fn Turn.ask(edit self, gap: Distinction) -> Intent {
   @remark().reading(meant).if_meant
 }
 
+// What the player may say to a speaker's challenge.
+pub table Answer | past_tense: Str {
+  correct        | "corrected"
+  bluff          | "bluffed"
+  persuade       | "persuaded"
+}
+
+// What an answer takes from the goodwill of the speaker's family. No remark is made twice in a day,
+// which limits how dear a bluff can get.
+pub type AnswerCost = Int where 0 <= it <= Gist.all.size
+
 // A remark that has been delivered.
 pub type Exchange {
   pub readonly day: DayNumber,
   pub readonly line: Line,
   pub readonly said: Sentence,
-  pub readonly heard: Sentence,
+  pub readonly first: Sentence,  // the translation as it was first delivered
+  pub readonly heard: Sentence,  // the translation that stands
   pub readonly asked: List<Distinction>,
+  pub readonly answer: Answer? = none,
+  pub readonly answer_cost: AnswerCost = 0,
 }
   claim @said.gist == @line.gist and @said.marks == @line.marks
   claim @said.language == script.speakers_language(@line.gist)
@@ -85,13 +99,27 @@ pub type Exchange {
   // A question is about a real gap, and can't be charged for twice.
   claim every gap in @asked { @said.gaps().has(gap) and @asked.count_of(gap) == 1 }
   claim @asked.size <= @heard.marks.size
+  // Only a correction changes a translation, and it leaves every mark as it was meant.
+  claim @first.gist == @heard.gist and @first.language == @heard.language
+  claim @heard.marks == if @answer == :correct { true_marks(@day, @said) } else { @first.marks }
+  claim if @answer is none { @answer_cost == 0 }
 
 pub fn Turn.finish(self) -> Exchange {
   proved require @draft.next_gap() is none
   claim result.heard.marks == @draft.marks and result.asked == @asked
-  claim result.day == @day and result.line == @line
+  claim result.day == @day and result.line == @line and result.answer is none
 
-  Exchange { day: @day, line: @line, said: @draft.original, heard: @draft.finish(), asked: @asked }
+  heard = @draft.finish()
+  Exchange { day: @day, line: @line, said: @draft.original, first: heard, heard, asked: @asked }
+}
+
+pub fn Exchange.answered(self, answer: Answer, cost: AnswerCost) -> Exchange {
+  claim result.answer == answer and result.answer_cost == cost
+  claim result.first == @first and result.asked == @asked
+  claim result.day == @day and result.line == @line and result.said == @said
+
+  heard = if answer == :correct { @faithful() } else { @first }
+  Exchange { ..self, heard, answer, answer_cost: cost }
 }
 
 pub fn Exchange.remark(self) -> Remark { script.remark_for(@heard.gist) }
