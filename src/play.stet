@@ -1,6 +1,6 @@
 // Plays a day with the person at the terminal.
 import io
-import ./command { Command }
+import ./command { Command, Prompt }
 import ./day { Day }
 import ./grammar { Distinction, Sentence }
 import ./page
@@ -91,18 +91,21 @@ fn fill_gaps(edit turn: Turn, edit input: io.Reader) -> Bool {
 
   // A gap is only filled as the latest line says, and one line never fills two.
   claim before Turn.supply(_, mark) {
-    last read_choice(_, mark.distinction) returned some(:supply(chosen))
+    last read_choice(_, :gap(mark.distinction)) returned some(:supply(chosen))
       and chosen == mark
       and is_choice_unused()
   }
 
   claim before Turn.ask(_, gap) {
-    last read_choice(_, gap) returned some(:ask) and is_choice_unused()
+    last read_choice(_, :gap(gap)) returned some(:ask) and is_choice_unused()
   }
 
   // No choice is ignored, and a slip never ends the day.
   claim after read_choice(_, _) returned some(:supply(mark)) { Turn.supply(_, mark) called }
-  claim after read_choice(_, gap) returned some(:ask) { Turn.ask(_, gap) called }
+  claim after read_choice(_, prompt) returned some(:ask) {
+    prompt is :gap(gap) and Turn.ask(_, gap) called
+  }
+
   claim if succeeds and not result { last read_choice returned some(:quit) }
 
   // The answer that's shown for a question is the one that the speaker has just given.
@@ -113,8 +116,8 @@ fn fill_gaps(edit turn: Turn, edit input: io.Reader) -> Bool {
   var needs_menu = true
   while turn.draft.next_gap() is some(gap) {
     if needs_menu { show_gap(turn, gap) }
-    show_prompt(gap)
-    choice = read_choice(edit input, gap)
+    show_prompt(:gap(gap))
+    choice = read_choice(edit input, :gap(gap))
     needs_menu = choice is not none
     match choice {
       some(:supply(mark)) => turn.supply(mark)
@@ -122,6 +125,7 @@ fn fill_gaps(edit turn: Turn, edit input: io.Reader) -> Bool {
         intent = turn.ask(gap)
         show_question(turn, gap, intent)
       }
+      some(:answer(_)) => panic("that isn't on a gap's menu")
       some(:help) => page.paragraph(help)
       some(:quit) => return false
       none => Console.print("That isn't one of the choices. Everyone waits.")
@@ -132,8 +136,13 @@ fn fill_gaps(edit turn: Turn, edit input: io.Reader) -> Bool {
 }
 
 // Reads one line, and returns none if it's a slip. The end of the input counts as `quit`.
-fn read_choice(edit input: io.Reader, gap: Distinction) -> Command? {
-  claim if succeeds and result is some(:supply(mark)) { mark.distinction == gap }
+fn read_choice(edit input: io.Reader, prompt: Prompt) -> Command? {
+  claim if succeeds and result is some(:supply(mark)) { prompt == :gap(mark.distinction) }
+  claim if succeeds and result is some(:ask) { prompt is :gap(_) }
+  claim if succeeds and result is some(:answer(answer)) {
+    prompt is :challenge(can_persuade) and (answer != :persuade or can_persuade)
+  }
+
   claim io.Reader.read_line.calls.size == 1
   claim before io.Reader.read_line(_, max_bytes) { max_bytes >= 4096 }
   claim before skip_line(_) { io.Reader.read_line failed _ }
@@ -142,7 +151,7 @@ fn read_choice(edit input: io.Reader, gap: Distinction) -> Command? {
   }
 
   claim if succeeds {
-    (last command.parse(_, gap) returned choice and choice == result)
+    (last command.parse(_, prompt) returned choice and choice == result)
       or (last io.Reader.read_line returned none and result == :quit)
       or (io.Reader.read_line failed io.Error { reason: :too_large, .. } and result is none)
   }
@@ -153,7 +162,7 @@ fn read_choice(edit input: io.Reader, gap: Distinction) -> Command? {
   }
 
   typed = line else return :quit
-  command.parse(typed, gap)
+  command.parse(typed, prompt)
 }
 
 // Drops the rest of a line, a buffer at a time.
@@ -199,7 +208,7 @@ fn show_gap(turn: Turn, gap: Distinction) {
   speaker = turn.remark().speaker.title
   page.paragraph("{turn.draft.original.language.other().title} must say {wording.question(gap)}.")
   page.item("", turn.hint(gap) else "{speaker}'s manner gives nothing away.")
-  for at, choice in command.menu(gap) {
+  for at, choice in command.menu(:gap(gap)) {
     label = "  {at + 1} {choice.keyword().pad_end(8)}"
     if choice is :supply(mark) {
       page.item(label, wording.meaning(mark))
@@ -209,9 +218,9 @@ fn show_gap(turn: Turn, gap: Distinction) {
   }
 }
 
-fn show_prompt(gap: Distinction) {
+fn show_prompt(prompt: Prompt) {
   Console.print(
-    "Type {command.menu(gap).map(choice => choice.keyword()).join(", ")}, help or quit."
+    "Type {command.menu(prompt).map(choice => choice.keyword()).join(", ")}, help or quit."
   )
 }
 
