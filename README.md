@@ -66,7 +66,7 @@ input, skips to the accounts. For example, `echo seen | tmp/main --day 1` has th
   games, every hint, answer and reaction, all nine endings, and leaving at each prompt.
 - The invented words, the introduction and the layout, which the model doesn't check, by examples.
   One is a recorded game: if you reword it, record it again with
-  `printf 'seen\nask\n' | tmp/main --day 7 > src/golden/day7.txt`, and read the difference.
+  `printf 'seen\nbluff\nask\n' | tmp/main --day 7 > src/golden/day7.txt`, and read the difference.
 - That a slip or `help` changes nothing else in the game.
 - That the script always moves forward and reaches its end. A test walks every branch.
 - The odds of each meaning and hint, and that a day's number keeps its meaning. The proofs take

@@ -60,7 +60,7 @@ fn describe_origin(exchange: Exchange, mark: Mark) -> Text {
   match comparison.origin(exchange, mark) {
     :asked => "which you asked {speaker} for"
     :as_meant => "as {speaker} meant"
-    :unmeant(meant) => "but {speaker} meant \"{wording.keyword(meant)}\""
+    :unmeant(meant) => "but {speaker} meant {wording.quoted(meant)}"
   }
 }
 

@@ -1,9 +1,12 @@
 // These tests run the real main on a simulated machine.
 import random
 import server/scenarios { becomes_true, run_command, start_command }
+import ./challenge { Surprise }
+import ./demands
 import ./model
 import ./players { Player }
 import ./script
+import ./story { Person }
 
 fn with_game(scene: fn()) { scenarios.run(main, autostart: false, scene) }
 
@@ -41,7 +44,8 @@ test "a line of over 4,096 bytes is one slip, even if it ends with a choice" wit
   with_game(() => {
     long_line = "seen{ending}".pad_start(size)
     meant = if size <= 4096 { "seen\n" } else { "pardon\n" }
-    expect transcript(1, "{long_line}heard\nup\n") == transcript(1, "{meant}heard\nup\n")
+    expect transcript(1, "{long_line}heard\nbluff\nup\n")
+      == transcript(1, "{meant}heard\nbluff\nup\n")
   })
 }
 
@@ -56,6 +60,14 @@ test "help repeats the rules and the gap" with scenarios {
     shown = transcript(1, "help\n")
     expect shown.count("Keldic can't state a fact") == 2
     expect shown.count("Keldic must say whether it was seen or heard.") == 2
+  })
+}
+
+test "help repeats the rules and the challenge" with scenarios {
+  with_game(() => {
+    shown = transcript(1, "seen\nhelp\n")
+    expect shown.count("Speakers watch their listeners") == 2
+    expect shown.count("Goodwill so far: Dorviks -1, Amalus 0.") == 2
   })
 }
 
@@ -86,9 +98,9 @@ fn sounds_in(line: Str) -> List<Text> {
 // What the comparison should say, going by the sentences that were spoken aloud during play.
 fn expected_comparison(played: Str) -> List<Text> {
   var expected = List<Text>()
-  quotes = played.lines().filter(line => line.starts_with("    \""))
-  for pair in quotes.chunks(2) {
-    [said, heard] = pair else break  // The player left before translating the last remark.
+  for remark in played.split_text(" says to ") {
+    quotes = remark.lines().filter(line => line.starts_with("    \""))
+    [said, .., heard] = quotes else continue  // Nothing was translated here.
     expected.push("Said: {said.trim().replace("\"", "")}")
     expected.push("Became: {heard.trim().replace("\"", "")}")
     for (label, from, other) in [("Lost:", said, heard), ("Added:", heard, said)] {
@@ -141,7 +153,7 @@ test "the comparison lists just the differences that could be heard" (
   typed = choices.map(choice => "{choice}\n").join("")
   with_game(() => {
     check_comparison(number, typed)
-    check_comparison(number, typed.repeat(20) + "1\n".repeat(20))  // This one reaches the end.
+    check_comparison(number, typed.repeat(20) + "1\n".repeat(30))  // This one reaches the end.
   })
 }
 
@@ -174,7 +186,7 @@ fn deliveries(shown: Str) -> List<Text> {
 }
 
 test "the same choices print the same reactions on any day" (number: DayNumber) with scenarios {
-  input = each("1\n", "2\n").repeat(20)
+  input = each("1\nbluff\n", "2\nbluff\n").repeat(20)  // At a gap, "bluff" is only a slip.
   with_game(() => {
     shown = deliveries(transcript(number, input))
     expect shown.size == 12
@@ -184,7 +196,7 @@ test "the same choices print the same reactions on any day" (number: DayNumber) 
 
 test "the totals count what the comparison lists" with scenarios {
   with_game(() => {
-    expect transcript(1, "seen\nask\nask\nask\n")
+    expect transcript(1, "seen\nbluff\nask\nask\nask\n")
       .contains("Lost: 3. Added: 4. Added but never meant: 1.\n")
   })
 }
@@ -194,13 +206,27 @@ fn check_against_model(number: DayNumber, typed: [Text]) -> List<Text> {
   whole = model.paragraphs(transcript(number, typed.map(line => "{line}\n").join("")))
   start = whole.find("1 of 6: The barrier") else panic("no first scene")
   shown = whole[start..]
-  expected = model.expected(number, typed, rules: whole[start - 3..start])
+  expected = model.expected(number, typed, rules: whole[start - 4..start])
   for at, paragraph in expected { expect shown.get(at) == paragraph }
   expect shown.size == expected.size
   expected
 }
 
-type Key = seen | heard | up | level | down | wide | narrow | ask | help | quit | pardon
+type Key =
+  | seen
+  | heard
+  | up
+  | level
+  | down
+  | wide
+  | narrow
+  | ask
+  | correct
+  | bluff
+  | persuade
+  | help
+  | quit
+  | pardon
 
 test "any game goes as the model says" (
   number: DayNumber,
@@ -213,12 +239,12 @@ test "any game goes as the model says" (
     _ = check_against_model(number, words)
 
     // This one reaches the end.
-    round = words.filter(word => word != "quit") + numbers + ["ask"]
+    round = words.filter(word => word != "quit") + numbers + ["ask", "bluff"]
     _ = check_against_model(number, List.filled_by(20, _ => round).flat_map(lines => lines))
   })
 }
 
-test "every hint, answer, reaction and memory is shown just where the model shows it"
+test "every hint, answer, reaction, demand and memory is shown just where the model shows it"
     with scenarios {
   var unseen = Set<Text>()
   for remark in script.scenes.flat_map(scene => scene.remarks) {
@@ -228,10 +254,14 @@ test "every hint, answer, reaction and memory is shown just where the model show
     }
   }
 
+  for speaker in Person.all {
+    for surprise in Surprise.all { unseen.add(demands.words(speaker, surprise)) }
+  }
+
   with_game(() => {
     var rng = random.new(1)
     for number in 1..=100 {
-      typed = List.filled_by(40, _ => if rng.below(2) == 0 { "ask" } else { "{1 + rng.below(3)}" })
+      typed = List.filled_by(80, _ => if rng.below(2) == 0 { "ask" } else { "{1 + rng.below(3)}" })
       shown = check_against_model(number, typed).join(" ")
       unseen.retain(text => not shown.contains(text))
     }
@@ -240,12 +270,19 @@ test "every hint, answer, reaction and memory is shown just where the model show
   expect unseen.keys() == []
 }
 
-// The numbers that the player would type.
+// The lines that the player would type.
 fn typed_by(player: Player, number: DayNumber) -> List<Text> {
-  player.play(number).exchanges.flat_map(exchange => exchange.heard.marks.map(mark => {
-    if exchange.asked.has(mark.distinction) { return "ask" }
-    "{1 + (mark.distinction.marks().find(mark) else panic("not in the menu"))}"
-  }))
+  var typed = List<Text>()
+  for exchange in player.play(number).exchanges {
+    for mark in exchange.first.marks {
+      at = mark.distinction.marks().find(mark) else panic("not in the menu")
+      typed.push(if exchange.asked.has(mark.distinction) { "ask" } else { "{at + 1}" })
+    }
+
+    if exchange.answer is some(answer) { typed.push(answer.name) }
+  }
+
+  typed
 }
 
 test "each of the nine endings is given just when the model gives it" with scenarios {
@@ -264,7 +301,7 @@ test "each of the nine endings is given just when the model gives it" with scena
 }
 
 test "wherever the player leaves, the closing is the model's" with scenarios {
-  var typed = List<Text>.filled(each(0..20), each("ask", "1"))
+  var typed = List<Text>.filled(each(0..30), each("ask", "1"))
   if each(false, true) { typed.append(["quit", "1"]) }
   with_game(() => { _ = check_against_model(3, typed) })
 }
@@ -274,7 +311,7 @@ const first_scene_of_day_7: [u8] = embed "golden/day7.txt"
 
 test "a short game is printed exactly as it was recorded" with scenarios {
   with_game(() => {
-    expect transcript(7, "seen\nask\n") == first_scene_of_day_7.utf8()
+    expect transcript(7, "seen\nbluff\nask\n") == first_scene_of_day_7.utf8()
   })
 }
 

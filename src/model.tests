@@ -1,6 +1,7 @@
 // A plain model of what the player should see, written from SPEC.md and NOTES.md. It shares the
 // writing, the day's secrets and the invented words with the game, and has its own copy of every
 // rule and label, so that one slip can't change both.
+import ./demands
 import ./grammar { Distinction, Language, Mark, Sentence }
 import ./phrasebook { Gist }
 import ./script { scenes }
@@ -70,7 +71,18 @@ const embarrassments: List<Text> = [
 // How one gap was filled.
 data Filling { heard: Reading, meant: Reading, was_asked: Bool }
 
-data Delivery { scene: Int, line: Line, remark: Remark, fillings: List<Filling> }
+type Outcome = unchallenged | unanswered | corrected | bluffed | persuaded
+
+// `fillings` are the ones that stand, and `charge` is what the answer to a challenge cost.
+data Delivery {
+  scene: Int,
+  line: Line,
+  remark: Remark,
+  first: List<Filling>,
+  fillings: List<Filling>,
+  outcome: Outcome = :unchallenged,
+  charge: Int = 0,
+}
 
 type Game {
   day: DayNumber,
@@ -99,8 +111,18 @@ fn Game.play(edit self) -> Bool {
     while next is some(line) {
       remark = scene.remarks.first_where(remark => remark.gist == line.gist) else panic("no remark")
       fillings = @interpret(line, remark) else return false
-      @delivered.push(Delivery { scene: at, line, remark, fillings })
+      @delivered.push(Delivery { scene: at, line, remark, first: fillings, fillings })
       next = @deliver(remark, fillings)
+
+      (outcome, charge) = @challenge(remark, fillings)
+      latest = @delivered.size - 1
+      @delivered[latest].outcome = outcome
+      @delivered[latest].charge = charge
+      if outcome == :unanswered { return false }
+      if outcome == :corrected {
+        @delivered[latest].fillings = as_meant(fillings)
+        next = @deliver(remark, as_meant(fillings))
+      }
     }
   }
 
@@ -182,12 +204,88 @@ fn Game.deliver(edit self, remark: Remark, fillings: [Filling]) -> Line? {
   taken.filter_map(response => response.reply).first()
 }
 
+fn as_meant(fillings: [Filling]) -> List<Filling> {
+  fillings.map(filling => Filling { ..filling, heard: filling.meant })
+}
+
+// Returns how any challenge ended, and what that cost the speaker's family.
+fn Game.challenge(edit self, remark: Remark, fillings: [Filling]) -> (Outcome, Int) {
+  earned = fillings.sum(filling => filling.heard.if_heard.warmth)
+  hoped = fillings.sum(filling => filling.meant.if_heard.warmth)
+  if (earned - hoped).abs() <= 1 { return (:unchallenged, 0) }
+
+  speaker = remark.speaker.title
+  listener = remark.listener.title
+  family = family_of(remark.speaker)
+  outcomes = @delivered
+    .filter(delivery => family_of(delivery.remark.speaker) == family)
+    .map(delivery => delivery.outcome)
+  bluff_cost = outcomes.count(outcome => outcome == :bluffed) + 1
+  can_persuade = earned > hoped and not outcomes.has(:persuaded)
+
+  var menu = "Goodwill so far: {goodwill_of_both(@delivered)}."
+  menu.add(" 1 correct say it again as {speaker} meant it (costs the {family} 1)")
+  menu.add(" 2 bluff admit nothing, and let it stand (costs the {family} {bluff_cost})")
+  if can_persuade {
+    menu.add(" 3 persuade own up, and have {speaker} adopt your version (costs nothing)")
+  }
+
+  prompt = "Type correct, bluff, {if can_persuade { "persuade, " } else { "" }}help or quit."
+  opening: List<Text> = [accusation(remark.speaker, fillings, earned, hoped), "{menu} {prompt}"]
+  @shown.extend(opening)
+
+  while not @typed.is_empty() {
+    match @typed.remove(0) {
+      "correct" | "1" => {
+        @shown.push("You beg {speaker}'s pardon, and turn back to {listener}.")
+        return (:corrected, 1)
+      }
+      "bluff" | "2" => {
+        @shown.push("You swear that it was word for word. {speaker} gives you a long look.")
+        return (:bluffed, bluff_cost)
+      }
+      "persuade" | "3" if can_persuade => {
+        @shown.push(
+          "You own up. {speaker} takes another look at {listener}, and decides to have meant it."
+        )
+        return (:persuaded, 0)
+      }
+      "quit" => break
+      "help" => @shown.append(@rules + opening)
+      else =>
+        @shown[@shown.size - 1].add(" That isn't one of the choices. Everyone waits. {prompt}")
+    }
+  }
+
+  (:unanswered, 0)
+}
+
+fn accusation(speaker: Person, fillings: [Filling], earned: Int, hoped: Int) -> Text {
+  var text = if earned > hoped {
+    "{demands.words(speaker, :too_warm)} (The reaction was too warm:"
+  } else {
+    "{demands.words(speaker, :too_cold)} (The reaction was too cold:"
+  }
+
+  text.add(" {with_sign(earned)}, where {speaker.title} expected {with_sign(hoped)}.)")
+  for Filling { heard, meant, .. } in fillings {
+    if heard == meant { continue }
+    text.add(" You said \"{label(heard.mark).word}\",")
+    text.add(" but {speaker.title} meant \"{label(meant.mark).word}\".")
+  }
+
+  text
+}
+
+fn with_sign(amount: Int) -> Text { "+{amount}".replace("+-", "-").replace("+0", "0") }
+
 fn goodwill(delivered: [Delivery], family: Str) -> Int {
   var total = 0
-  for Delivery { remark, fillings, .. } in delivered {
+  for Delivery { remark, fillings, charge, .. } in delivered {
     if family_of(remark.listener) == family {
       for response in responses(remark, fillings) { total += response.warmth }
     } else {
+      total -= charge
       for filling in fillings {
         if filling.was_asked { total -= filling.meant.if_meant.awkwardness }
       }
@@ -198,8 +296,9 @@ fn goodwill(delivered: [Delivery], family: Str) -> Int {
 }
 
 fn goodwill_of_both(delivered: [Delivery]) -> Text {
-  both = "Dorviks +{goodwill(delivered, "Dorviks")}, Amalus +{goodwill(delivered, "Amalus")}"
-  both.replace("+-", "-").replace("+0", "0")
+  dorviks = with_sign(goodwill(delivered, "Dorviks"))
+  amalus = with_sign(goodwill(delivered, "Amalus"))
+  "Dorviks {dorviks}, Amalus {amalus}"
 }
 
 fn count_unmeant(delivered: [Delivery]) -> Int {

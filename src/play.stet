@@ -1,13 +1,15 @@
 // Plays a day with the person at the terminal.
 import io
+import ./challenge { Challenge }
 import ./command { Command, Prompt }
 import ./day { Day }
+import ./demands
 import ./grammar { Distinction, Sentence }
 import ./page
 import ./script
 import ./speech
 import ./story { Awkwardness, Intent, Line }
-import ./turn { Turn }
+import ./turn { Answer, Exchange, Turn }
 import ./wording
 
 // A terminal doesn't take a longer line than this, counting its ending.
@@ -38,14 +40,23 @@ const help = """
   what they mean. You can ask, and be told the truth, but they may resent it.
   Try to bring the families together without putting words in their mouths. Type
   help to see this again, or quit to end the day early.
+
+  Speakers watch their listeners, and challenge you if a sentence earns at least
+  2 more or 2 less goodwill than what they meant. To correct it costs their
+  family 1. To bluff costs that family 1, then 2, and so on. If it went too
+  well, you can persuade them to adopt it for free, once a day for each family.
   """
+
+const complaint = "That isn't one of the choices. Everyone waits."
 
 // Plays the day as far as it gets. If the input fails, the day keeps what was delivered before
 // that.
 pub fn run(edit today: Day, edit input: io.Reader) {
-  // What the listeners are shown to hear, and what the day records, is the player's translation.
+  // What the listeners are shown to hear, and what the day records, is the player's translation
+  // or their correction of it.
   claim before show_delivery(heard) {
-    last Turn.finish returned exchange and exchange.heard == heard
+    (last Turn.finish returned exchange and exchange.heard == heard)
+      or (last Day.answer(_, :correct) returned corrected and corrected.heard == heard)
   }
 
   claim before Day.record(_, recorded) {
@@ -59,7 +70,10 @@ pub fn run(edit today: Day, edit input: io.Reader) {
 
   claim today.exchanges.size == old today.exchanges.size + Day.record.calls.size
 
-  claim if succeeds { today.next_line() is none or last fill_gaps returned false }
+  claim if succeeds {
+    today.next_line() is none or last fill_gaps returned false or last face_challenge returned false
+  }
+
   claim never uses Stdin except [read_choice]
 
   page.heading("Interpreting at Arrivals, day {today.number}")
@@ -74,7 +88,12 @@ pub fn run(edit today: Day, edit input: io.Reader) {
 
     exchange = turn.finish()
     show_delivery(exchange.heard)
+
+    // It's recorded before any challenge, so that it stands if the day ends there.
     today.record(exchange)
+    if today.open_challenge() is some(open) {
+      if not face_challenge(edit today, open, edit input) { break }
+    }
   }
 }
 
@@ -128,11 +147,41 @@ fn fill_gaps(edit turn: Turn, edit input: io.Reader) -> Bool {
       some(:answer(_)) => panic("that isn't on a gap's menu")
       some(:help) => page.paragraph(help)
       some(:quit) => return false
-      none => Console.print("That isn't one of the choices. Everyone waits.")
+      none => Console.print(complaint)
     }
   }
 
   true
+}
+
+// Returns false if the player leaves without answering.
+fn face_challenge(edit today: Day, open: Challenge, edit input: io.Reader) -> Bool {
+  proved require today.open_challenge() == open
+
+  answer = read_answer(today, open, edit input) else return false
+  answered = today.answer(answer)
+  show_answer(answered, answer)
+  if answer == :correct { show_delivery(answered.heard) }
+  true
+}
+
+// Returns none if the player leaves.
+fn read_answer(today: Day, open: Challenge, edit input: io.Reader) -> Answer? {
+  prompt = Prompt.challenge(open.can_persuade)
+  show_challenge(today, open)
+  loop {
+    show_prompt(prompt)
+    match read_choice(edit input, prompt) {
+      some(:answer(answer)) => return answer
+      some(:supply(_) | :ask) => panic("that isn't on a challenge's menu")
+      some(:help) => {
+        page.paragraph(help)
+        show_challenge(today, open)
+      }
+      some(:quit) => return none
+      none => Console.print(complaint)
+    }
+  }
 }
 
 // Reads one line, and returns none if it's a slip. The end of the input counts as `quit`.
@@ -239,6 +288,59 @@ fn show_delivery(heard: Sentence) {
   show_sentence(heard)
   page.paragraph(script.responses_to(heard).map(response => response.reaction).join("\n"))
   page.item("", "(The {listener.family.title} {mood(script.warmth_of(heard))}.)")
+}
+
+fn show_challenge(today: Day, open: Challenge) {
+  exchange = open.exchange
+  speaker = exchange.remark().speaker
+  page.paragraph(demands.words(speaker, open.surprise))
+
+  fault = if open.surprise == :too_warm { "warm" } else { "cold" }
+  earned = wording.signed(script.warmth_of(exchange.first))
+  expected = wording.signed(script.warmth_of(exchange.faithful()))
+  page.item(
+    "",
+    "(The reaction was too {fault}: {earned}, where {speaker.title} expected {expected}.)",
+  )
+  for mark in exchange.first.marks {
+    meant = exchange.meant(mark.distinction)
+    if mark == meant { continue }
+    page.item(
+      "",
+      "You said {wording.quoted(mark)}, but {speaker.title} meant {wording.quoted(meant)}.",
+    )
+  }
+
+  page.paragraph("Goodwill so far: {wording.by_family(family => today.goodwill(family))}.")
+  for at, choice in command.menu(:challenge(open.can_persuade)) {
+    if choice is :answer(answer) {
+      page.item("  {at + 1} {choice.keyword().pad_end(10)}", offer(open, answer))
+    }
+  }
+}
+
+fn offer(open: Challenge, answer: Answer) -> Text {
+  speaker = open.exchange.remark().speaker
+  action = match answer {
+    :correct => "say it again as {speaker.title} meant it"
+    :bluff => "admit nothing, and let it stand"
+    :persuade => "own up, and have {speaker.title} adopt your version"
+  }
+
+  cost = open.cost(answer)
+  if cost == 0 { return "{action} (costs nothing)" }
+  "{action} (costs the {speaker.family.title} {cost})"
+}
+
+fn show_answer(exchange: Exchange, answer: Answer) {
+  speaker = exchange.remark().speaker.title
+  listener = exchange.remark().listener.title
+  page.paragraph(match answer {
+    :correct => "You beg {speaker}'s pardon, and turn back to {listener}."
+    :bluff => "You swear that it was word for word. {speaker} gives you a long look."
+    :persuade =>
+      "You own up. {speaker} takes another look at {listener}, and decides to have meant it."
+  })
 }
 
 table embarrassment(awkwardness: Awkwardness) -> Str {

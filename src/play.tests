@@ -27,6 +27,15 @@ test "what was delivered before the input failed is kept"
   expect today.exchanges.map(exchange => exchange.heard.marks) == [[:heard]]
 }
 
+test "a translation stands if the input fails at its challenge"
+    with Stdin = BrokenKeyboard { typed: copy "seen\n".bytes } {
+  var today = Day(7), input = io.stdin()
+  expect run(edit today, edit input) fails io.Error { .. }
+  expect today.open_challenge() is not none
+  expect today.exchanges.map(exchange => exchange.heard.marks) == [[:seen]]
+  expect (today.goodwill(:dorvik), today.goodwill(:amalu)) == (-1, 0)
+}
+
 // Gives the program `repeats` x's, which it never holds itself, and then what was typed.
 shared type StuckKeyboard { repeats: Size, typed: List<u8> }
 

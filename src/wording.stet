@@ -13,6 +13,8 @@ pub table keyword(mark: Mark) -> Str {
   :exclusive => "narrow"
 }
 
+pub fn quoted(mark: Mark) -> Text { "\"{keyword(mark)}\"" }
+
 pub table meaning(mark: Mark) -> Str {
   :seen      => "seen first-hand"
   :heard     => "only heard from others"

@@ -24,6 +24,11 @@ what they mean. You can ask, and be told the truth, but they may resent it.
 Try to bring the families together without putting words in their mouths. Type
 help to see this again, or quit to end the day early.
 
+Speakers watch their listeners, and challenge you if a sentence earns at least
+2 more or 2 less goodwill than what they meant. To correct it costs their
+family 1. To bluff costs that family 1, then 2, and so on. If it went too
+well, you can persuade them to adopt it for free, once a day for each family.
+
 == 1 of 6: The barrier =======================================================
 
 The doors slide open. Ioma Amalu comes through first, in three coats, and
@@ -48,6 +53,17 @@ You tell Hedda, in Keldic:
 
 Hedda turns to Bram. "She has SEEN it. Runa never boiled us an egg."
 (The Dorviks cool a little.)
+
+Ioma raps your ankle. "I did not order that face. What did you say?"
+(The reaction was too cold: -1, where Ioma expected +1.)
+You said "seen", but Ioma meant "heard".
+
+Goodwill so far: Dorviks -1, Amalus 0.
+  1 correct   say it again as Ioma meant it (costs the Amalus 1)
+  2 bluff     admit nothing, and let it stand (costs the Amalus 1)
+Type correct, bluff, help or quit.
+
+You swear that it was word for word. Ioma gives you a long look.
 
 Hedda says to Ioma, in Keldic:
     "Durn knut egn skelda vrang-ak."
@@ -120,7 +136,7 @@ We shall be civil at the wedding, for the children's sake.
    Became: Durn skelda gorm brusk murd-ak.
    Lost:   speaking down, to a junior (ni)
    Added:  seen first-hand (-ak), but Ioma meant "heard"
-   Effect: Dorviks -1, Amalus 0
+   Effect: Dorviks -1, Amalus -1
 
 2. Hedda to Ioma: Your boy has changed my daughter.
    Said:   Durn knut egn skelda vrang-ak.
@@ -130,5 +146,5 @@ We shall be civil at the wedding, for the children's sake.
    Effect: Dorviks -2, Amalus -2
 
 Lost: 2. Added: 2. Added but never meant: 1.
-Goodwill: Dorviks -3, Amalus -2.
+Goodwill: Dorviks -3, Amalus -3.
 To try the same day again, start with --day 7.
