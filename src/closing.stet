@@ -1,5 +1,6 @@
 // What's printed after the day has ended.
 import ./account
+import ./challenge
 import ./comparison
 import ./day { Day }
 import ./ending { Feeling }
@@ -39,13 +40,14 @@ fn show_changes(number: Int, exchange: Exchange) {
     "{number}. {remark.speaker.title} to {remark.listener.title}: {remark.gist.english}"
   )
   page.item("   Said:   ", speech.spoken(exchange.said))
+  if exchange.answer == :correct { page.item("   First:  ", speech.spoken(exchange.first)) }
   page.item("   Became: ", speech.spoken(exchange.heard))
   show_list("   Lost:   ", comparison.lost(exchange).map(mark => describe(mark)))
   show_list(
     "   Added:  ",
     comparison.added(exchange).map(mark => "{describe(mark)}, {describe_origin(exchange, mark)}"),
   )
-  page.item("   Effect: ", wording.by_family(family => day.goodwill_from(exchange, family)))
+  page.item("   Effect: ", describe_effect(exchange))
 }
 
 fn show_list(label: Str, entries: [Text]) {
@@ -60,8 +62,16 @@ fn describe_origin(exchange: Exchange, mark: Mark) -> Text {
   match comparison.origin(exchange, mark) {
     :asked => "which you asked {speaker} for"
     :as_meant => "as {speaker} meant"
+    :corrected => "which you corrected"
+    :adopted(meant) => "which {speaker} agreed to, having meant {wording.quoted(meant)}"
     :unmeant(meant) => "but {speaker} meant {wording.quoted(meant)}"
   }
+}
+
+fn describe_effect(exchange: Exchange) -> Text {
+  effect = wording.by_family(family => day.goodwill_from(exchange, family))
+  if challenge.surprise(exchange) is none { return effect }
+  "{effect} ({exchange.answer?.past_tense else "unanswered"})"
 }
 
 fn show_totals(today: Day) {

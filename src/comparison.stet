@@ -34,7 +34,7 @@ fn marks_only_in(sentence: Sentence, other: Sentence) -> List<Mark> {
 }
 
 // Where an added mark came from.
-pub type Origin = asked | as_meant | unmeant(meant: Mark)
+pub type Origin = asked | as_meant | corrected | adopted(meant: Mark) | unmeant(meant: Mark)
 
 // The claims go back to the day's secret, so that a slip in `Exchange.meant` can't hide in both.
 spec fn really_meant(exchange: Exchange, mark: Mark) -> Mark {
@@ -42,23 +42,38 @@ spec fn really_meant(exchange: Exchange, mark: Mark) -> Mark {
 }
 
 pub fn origin(exchange: Exchange, mark: Mark) -> Origin {
-  // A mark is called unmeant just when the speaker meant another, and that's the one it names.
-  claim (result is :unmeant(_)) == (mark != really_meant(exchange, mark))
-  claim if result is :unmeant(named) { named == really_meant(exchange, mark) }
+  // A mark is called unmeant just when the speaker meant another and wasn't persuaded, and
+  // adopted just when they were. Either way, it names the one that they meant.
+  claim (result is :unmeant(_))
+    == (mark != really_meant(exchange, mark) and exchange.answer != :persuade)
+  claim (result is :adopted(_))
+    == (mark != really_meant(exchange, mark) and exchange.answer == :persuade)
+  claim if result is :unmeant(named) | :adopted(named) { named == really_meant(exchange, mark) }
 
   // A player who asked is never blamed for the answer.
   claim if exchange.heard.marks.has(mark) {
     (result is :asked) == exchange.asked.has(mark.distinction)
   }
 
+  // A correction is only credited with the marks that it changed.
+  claim if exchange.heard.marks.has(mark) {
+    (result is :corrected) == (exchange.answer == :correct and not exchange.first.marks.has(mark))
+  }
+
   meant = exchange.meant(mark.distinction)
-  if mark != meant { return :unmeant(meant) }
+  if mark != meant {
+    return if exchange.answer == :persuade { :adopted(meant) } else { :unmeant(meant) }
+  }
+
+  if not exchange.first.marks.has(mark) { return :corrected }
   if exchange.asked.has(mark.distinction) { :asked } else { :as_meant }
 }
 
 pub fn count_unmeant(exchanges: [Exchange]) -> Int {
   claim result == exchanges.sum(
-    exchange => exchange.heard.marks.count(mark => mark != really_meant(exchange, mark))
+    exchange => exchange.heard.marks.count(
+      mark => mark != really_meant(exchange, mark) and exchange.answer != :persuade
+    )
   )
 
   exchanges.sum(exchange => added(exchange).count(mark => origin(exchange, mark) is :unmeant(_)))

@@ -102,6 +102,7 @@ fn expected_comparison(played: Str) -> List<Text> {
     quotes = remark.lines().filter(line => line.starts_with("    \""))
     [said, .., heard] = quotes else continue  // Nothing was translated here.
     expected.push("Said: {said.trim().replace("\"", "")}")
+    if quotes is [_, first, _] { expected.push("First: {first.trim().replace("\"", "")}") }
     expected.push("Became: {heard.trim().replace("\"", "")}")
     for (label, from, other) in [("Lost:", said, heard), ("Added:", heard, said)] {
       changes = sounds_in(from).filter(sound => not sounds_in(other).has(sound))

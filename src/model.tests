@@ -302,7 +302,10 @@ fn goodwill_of_both(delivered: [Delivery]) -> Text {
 }
 
 fn count_unmeant(delivered: [Delivery]) -> Int {
-  delivered.flat_map(delivery => delivery.fillings).count(filling => filling.heard != filling.meant)
+  delivered
+    .filter(delivery => delivery.outcome != :persuaded)
+    .flat_map(delivery => delivery.fillings)
+    .count(filling => filling.heard != filling.meant)
 }
 
 fn ending(delivered: [Delivery], is_finished: Bool) -> Text {
@@ -387,25 +390,34 @@ fn comparison(delivered: [Delivery], day: DayNumber) -> List<Text> {
 }
 
 fn changes(delivery: Delivery) -> Text {
-  Delivery { line, remark, fillings, .. } = delivery
+  Delivery { line, remark, first, fillings, outcome, .. } = delivery
   speaker = remark.speaker.title
   became = spoken_by(remark.listener, line.gist, fillings.map(filling => filling.heard.mark))
   var entries: List<Text> = [
     "{speaker} to {remark.listener.title}: {line.gist.english}",
     "Said: {spoken_by(remark.speaker, line.gist, line.marks)}",
-    "Became: {became}",
   ]
 
+  if outcome == :corrected {
+    withdrawn = spoken_by(remark.listener, line.gist, first.map(filling => filling.heard.mark))
+    entries.push("First: {withdrawn}")
+  }
+
+  entries.push("Became: {became}")
   for mark in line.marks {
     entries.push("Lost: {label(mark).meaning} ({label(mark).sound})")
   }
 
   if fillings.is_empty() { entries.push("Added: nothing") }
-  for Filling { heard, meant, was_asked } in fillings {
+  for at, Filling { heard, meant, was_asked } in fillings {
     source = if was_asked {
       "which you asked {speaker} for"
+    } else if heard != first[at].heard {
+      "which you corrected"
     } else if heard == meant {
       "as {speaker} meant"
+    } else if outcome == :persuaded {
+      "which {speaker} agreed to, having meant \"{label(meant.mark).word}\""
     } else {
       "but {speaker} meant \"{label(meant.mark).word}\""
     }
@@ -414,5 +426,6 @@ fn changes(delivery: Delivery) -> Text {
   }
 
   entries.push("Effect: {goodwill_of_both([delivery])}")
+  if outcome != :unchallenged { entries.push("({outcome.name})") }
   entries.join(" ")
 }

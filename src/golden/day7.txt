@@ -136,7 +136,7 @@ We shall be civil at the wedding, for the children's sake.
    Became: Durn skelda gorm brusk murd-ak.
    Lost:   speaking down, to a junior (ni)
    Added:  seen first-hand (-ak), but Ioma meant "heard"
-   Effect: Dorviks -1, Amalus -1
+   Effect: Dorviks -1, Amalus -1 (bluffed)
 
 2. Hedda to Ioma: Your boy has changed my daughter.
    Said:   Durn knut egn skelda vrang-ak.
