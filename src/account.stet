@@ -1,4 +1,5 @@
 // How one family tells the story of the day.
+import ./challenge
 import ./day { Day }
 import ./grammar { Distinction }
 import ./script
@@ -19,14 +20,15 @@ pub fn paragraphs(today: Day, family: Family) -> List<Text> {
 }
 
 fn sentences(exchange: Exchange, family: Family) -> List<Text> {
-  // A question is put in the speaker's language, so the listeners learn nothing from it.
+  // Questions and challenges are in the speaker's language, so the listeners learn nothing of them.
   claim if family.language == exchange.heard.language {
     result == day.memories_of(exchange, family)
   }
 
   memories = day.memories_of(exchange, family)
   if family.language != exchange.said.language { return memories }
-  memories + exchange.asked.filter_map(gap => grievance(exchange, gap))
+  told = memories + exchange.asked.filter_map(gap => grievance(exchange, gap))
+  if challenge.surprise(exchange) is none { told } else { told + [memory_of_challenge(exchange)] }
 }
 
 fn grievance(exchange: Exchange, gap: Distinction) -> Text? {
@@ -37,5 +39,15 @@ fn grievance(exchange: Exchange, gap: Distinction) -> Text? {
     0 => none
     1 => "{question}, which was tactless."
     2 => "{question}, and we wished that the floor would open."
+  }
+}
+
+fn memory_of_challenge(exchange: Exchange) -> Text {
+  speaker = exchange.remark().speaker.title
+  match exchange.answer {
+    some(:correct) => "{speaker} caught the interpreter out, and had it said again properly."
+    some(:bluff) => "{speaker} challenged the interpreter, who denied everything rather quickly."
+    some(:persuade) => "The interpreter owned up to improving on it, and {speaker} took the credit."
+    none => "{speaker} demanded to know what had been said, and the interpreter fled."
   }
 }

@@ -1,4 +1,4 @@
-import ./turn { Turn }
+import ./turn { Answer, Turn }
 
 // On day 1, Ioma has only heard about the soup.
 test "a mistranslation leaves the families with different stories" {
@@ -9,7 +9,8 @@ test "a mistranslation leaves the families with different stories" {
     == ["Their grandmother has watched Runa cook, which is more than we ever have."]
   expect paragraphs(today, :amalu) == [
     "Ioma praised Runa's soup, speaking kindly down to the mother. "
-      + "She knew it only from Teo's letters, but one has to begin somewhere.",
+      + "She knew it only from Teo's letters, but one has to begin somewhere. "
+      + "Ioma demanded to know what had been said, and the interpreter fled.",
   ]
 }
 
@@ -21,4 +22,26 @@ test "only the family that minded a question remembers it" {
   expect paragraphs(today, :amalu)[0].contains("The interpreter asked Ioma")
     == (intent.awkwardness > 0)
   expect not paragraphs(today, :dorvik)[0].contains("interpreter")
+}
+
+test "only the speaker's family tells of a challenge, and differently for each answer or none" {
+  // On day 7, Hedda's "we" is narrow, and the wide one goes down too well.
+  var challenged = Day(7), opening = Turn(7, script.first_line())
+  opening.supply(:heard)
+  challenged.record(opening.finish())
+  var reply = Turn(7, challenged.next_line() else panic("no reply"))
+  reply.supply(:level)
+  reply.supply(:inclusive)
+  challenged.record(reply.finish())
+
+  var told = Set.of([paragraphs(challenged, :dorvik)])
+  for answer in Answer.all {
+    var today = copy challenged
+    _ = today.answer(answer)
+    told.add(paragraphs(today, :dorvik))
+    expect not paragraphs(today, :amalu)[0].contains("interpreter")
+    expect (paragraphs(today, :amalu) == paragraphs(challenged, :amalu)) == (answer != :correct)
+  }
+
+  expect told.size == 4
 }

@@ -353,7 +353,7 @@ fn account(delivered: [Delivery], family: Str) -> List<Text> {
 }
 
 fn memories(delivery: Delivery, family: Str) -> List<Text> {
-  Delivery { line, remark, fillings, .. } = delivery
+  Delivery { line, remark, fillings, outcome, .. } = delivery
   if family_of(remark.listener) == family {
     return responses(remark, fillings).map(response => response.memory)
   }
@@ -367,6 +367,15 @@ fn memories(delivery: Delivery, family: Str) -> List<Text> {
       told.push("{asking}, and we wished that the floor would open.")
     }
   }
+
+  speaker = remark.speaker.title
+  told.push(match outcome {
+    :unchallenged => return told
+    :unanswered => "{speaker} demanded to know what had been said, and the interpreter fled."
+    :corrected => "{speaker} caught the interpreter out, and had it said again properly."
+    :bluffed => "{speaker} challenged the interpreter, who denied everything rather quickly."
+    :persuaded => "The interpreter owned up to improving on it, and {speaker} took the credit."
+  })
 
   told
 }

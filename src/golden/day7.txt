@@ -124,7 +124,8 @@ We shall be civil at the wedding, for the children's sake.
 == The day, as the Amalus tell it ============================================
 
 Ioma praised Runa's soup, speaking kindly down to the mother. She knew it only
-from Teo's letters, but one has to begin somewhere. The mother scolded her
+from Teo's letters, but one has to begin somewhere. Ioma challenged the
+interpreter, who denied everything rather quickly. The mother scolded her
 about Teo, like a child, in front of the taxi drivers.
 
 We shall be civil at the wedding, for the children's sake.
