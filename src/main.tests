@@ -322,3 +322,122 @@ test "games with no --day don't all get the same one" with scenarios {
     expect Set.of(openings).size > 1
   })
 }
+
+// Types each word on its own line, and returns what was shown without its layout.
+fn shown_for(number: DayNumber, words: Str) -> Text {
+  check_against_model(number, words.words().map(word => "{word}")).join("\n") + "\n"
+}
+
+// What follows each place where the label is shown, up to `end`.
+fn after_each(shown: Str, label: Str, end: Str = "\n") -> List<Text> {
+  shown.split_text(label).list()[1..].map(rest => "{rest.cut_text(end).0}")
+}
+
+test "a cold reaction can be corrected, and the listeners forget it" with scenarios {
+  with_game(() => {
+    shown = transcript(7, "seen\npersuade\n3\ncorrect\nquit\n")
+    expect shown.contains("(The reaction was too cold: -1, where Ioma expected +1.)")
+    expect shown.contains(`You said "seen", but Ioma meant "heard".`)
+    expect after_each(shown, "Goodwill so far: ") == ["Dorviks -1, Amalus 0."]
+    expect shown.count("That isn't one of the choices.") == 2
+    expect shown.contains("We have waited for this day.")
+    expect not shown.contains("watched Runa cook")
+    expect shown.contains("""
+      1. Ioma to Hedda: Your daughter cooks good soup.
+         Said:   Ni pumo liwa eo suleo meli.
+         First:  Durn skelda gorm brusk murd-ak.
+         Became: Durn skelda gorm brusk murd-isk.
+         Lost:   speaking down, to a junior (ni)
+         Added:  only heard from others (-isk), which you corrected
+         Effect: Dorviks +1, Amalus -1 (corrected)
+
+      Lost: 1. Added: 1. Added but never meant: 0.
+      Goodwill: Dorviks +1, Amalus -1.
+      """)
+  })
+}
+
+test "a translation stands if the day ends at its challenge" with scenarios {
+  words = each("seen", "seen quit")
+  with_game(() => {
+    shown = shown_for(7, words)
+    expect after_each(shown, "The day, as the ") == ["Dorviks tell it", "Amalus tell it"]
+    expect shown.contains(`(-ak), but Ioma meant "heard" Effect: Dorviks -1, Amalus 0 (unanswered)`)
+    expect shown.contains("never meant: 1.")
+  })
+}
+
+test "nobody challenges a small difference, or two that cancel out" with scenarios {
+  with_game(() => {
+    shown = shown_for(7, "heard up narrow down wide quit")
+    expect not shown.contains("The reaction was too")
+    expect shown.contains("never meant: 3. Goodwill: Dorviks +1, Amalus -1.")
+  })
+}
+
+test "a question still costs what it did after a correction" with scenarios {
+  with_game(() => {
+    shown = shown_for(7, "heard ask wide correct quit")
+    expect shown.contains("(The reaction was too warm: +1, where Hedda expected -1.)")
+    expect after_each(shown, "Goodwill so far: ", ".") == ["Dorviks 0, Amalus +1"]
+    expect shown.contains("First: Ho tamei taloa ailo ine. Became: Ho tamei mimo ailo ine.")
+    expect shown.contains("(ho), which you asked Hedda for")
+    expect shown.contains("(mimo), which you corrected Effect: Dorviks -2, Amalus -1 (corrected)")
+    expect shown.contains("Goodwill: Dorviks -1, Amalus -1.")
+  })
+}
+
+test "each family can be persuaded once" with scenarios {
+  with_game(() => {
+    shown = shown_for(7, "heard up wide persuade level wide persuade 2 heard 3 quit")
+    expect shown.contains(`(sai), which Hedda agreed to, having meant "level"`)
+    expect shown.contains(`(taloa), which Hedda agreed to, having meant "narrow"`)
+    expect shown.count("That isn't one of the choices.") == 1
+    expect after_each(shown, "Effect: ") == [
+      "Dorviks +1, Amalus 0",
+      "Dorviks 0, Amalus +2 (persuaded)",
+      "Dorviks -1, Amalus +2 (bluffed)",
+      "Dorviks +2, Amalus 0 (persuaded)",
+    ]
+    expect shown.contains("Lost: 4. Added: 6. Added but never meant: 2.")
+    expect shown.contains("Goodwill: Dorviks +2, Amalus +4.")
+  })
+}
+
+test "bluffs get dearer, until flattery ends in a feud" with scenarios {
+  words = "heard up wide bluff level wide bluff heard bluff seen down bluff level narrow bluff "
+    + "heard heard level level wide bluff"
+  with_game(() => {
+    shown = shown_for(7, words)
+    expect after_each(shown, "let it stand (costs the ", ")")
+      == ["Dorviks 1", "Dorviks 2", "Amalus 1", "Dorviks 3", "Dorviks 4", "Dorviks 5"]
+    expect shown.contains("never meant: 10. Goodwill: Dorviks -9, Amalus +13.")
+    expect shown.contains("the Amalus take a taxi. The feud will last for generations")
+  })
+}
+
+test "adopted marks don't count against the ending" with scenarios {
+  words = "heard up wide up wide persuade heard heard down up wide seen persuade "
+    + "seen up narrow up wide"
+  with_game(() => {
+    shown = shown_for(3, words)
+    expect after_each(shown, "You own up. ", " ") == ["Bram", "Pelo"]
+    effects = after_each(shown, "Effect: ")
+    expect effects[2].ends_with("(persuaded)") and effects[7].ends_with("(persuaded)")
+    expect shown.contains("Lost: 13. Added: 16. Added but never meant: 0.")
+    expect shown.contains("Goodwill: Dorviks +3, Amalus +3.")
+    expect shown.contains("They pile into the van") and shown.contains("They meant every word.")
+  })
+}
+
+test "nobody challenges a faithful day" with scenarios {
+  words = "heard level narrow up narrow heard seen level level wide seen heard up down narrow"
+  with_game(() => {
+    shown = shown_for(7, words)
+    expect not shown.contains("The reaction was too") and not shown.contains("interpreter")
+    effects = after_each(shown, "Effect: ")
+    expect effects.size == 12 and effects[11] == "Dorviks 0, Amalus 0"
+    expect shown.contains("never meant: 0. Goodwill: Dorviks +3, Amalus -4.")
+    expect shown.contains("Thanks to you, they understand each other perfectly.")
+  })
+}

@@ -22,3 +22,9 @@ code=0
 [ "$code" -eq 2 ]
 grep -q '^arrivals: .*standard input' complaint
 "$PROGRAM" --day "$day" < /dev/null | diff - unreadable
+
+# A huge line and a flood of short ones are slips at a challenge too. On day 7, Ioma challenges "seen".
+{ echo seen; head -c 50000000 /dev/zero; echo; yes persuade | head -n 100000; echo correct; } |
+  "$PROGRAM" --day 7 > challenged
+[ "$(grep -c 'Everyone waits' challenged)" -eq 100001 ]
+grep -q 'Effect: Dorviks +1, Amalus -1 (corrected)' challenged
