@@ -13,6 +13,8 @@ pub type Day { pub readonly number: DayNumber, pub readonly exchanges: List<Exch
   claim every at in 1..@exchanges.size {
     script.line_after(@exchanges[at - 1].heard) == @exchanges[at].line
   }
+  // A day is no longer than the phrasebook.
+  claim if @exchanges.last() is some(last) { @exchanges.size <= Int(last.line.gist) + 1 }
 
 pub fn Day.new(number: DayNumber) -> Day { Day { number } }
 

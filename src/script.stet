@@ -111,6 +111,9 @@ pub fn line_after(heard: Sentence) -> Line? {
     if scripted_response(heard.gist, mark)?.reply is some(reply) { result == reply }
   }
 
+  // The talk only moves forward through the phrasebook, so a day can't go on forever.
+  claim if result is some(line) { Int(line.gist) > Int(heard.gist) }
+
   // No scene is skipped or gone back to, and the day only ends in the last.
   claim match result {
     some(line) => 0 <= scene_index(line.gist) - scene_index(heard.gist) <= 1

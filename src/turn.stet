@@ -96,6 +96,7 @@ pub type Exchange {
   claim @said.language == script.speakers_language(@line.gist)
   claim @heard.gist == @said.gist and @heard.language != @said.language
   claim every gap in @asked { @heard.marks.has(Secret.of(@day, @line.gist, gap).mark) }
+  claim every gap in @asked { @first.marks.has(Secret.of(@day, @line.gist, gap).mark) }
   // A question is about a real gap, and can't be charged for twice.
   claim every gap in @asked { @said.gaps().has(gap) and @asked.count_of(gap) == 1 }
   claim @asked.size <= @heard.marks.size
