@@ -36,10 +36,28 @@ pub data Challenge {
   can_persuade: Bool,
 }
 
+// How many times that answer was given to a speaker from the family.
+pub spec fn answers_to(family: Family, answer: Answer, exchanges: [Exchange]) -> Int {
+  exchanges.count(
+    exchange => exchange.remark().speaker.family == family and exchange.answer == answer
+  )
+}
+
 // Returns none if the speaker has no challenge, or has had an answer. `earlier` is the rest of the
 // day so far.
 pub fn Challenge.of(exchange: Exchange, earlier: [Exchange]) -> Challenge? {
   proved require earlier.size < Gist.all.size
+  claim (result is not none) == (exchange.answer is none and surprise(exchange) is not none)
+  claim if result is some(open) {
+    open.exchange == exchange and open.surprise == surprise(exchange)
+  }
+
+  spec speakers = exchange.remark().speaker.family
+  claim if result is some(open) { open.bluff_cost == answers_to(speakers, :bluff, earlier) + 1 }
+  claim if result is some(open) {
+    open.can_persuade
+      == (excess_warmth(exchange) > 0 and answers_to(speakers, :persuade, earlier) == 0)
+  }
 
   if exchange.answer is not none { return none }
   reaction = try surprise(exchange)

@@ -1,5 +1,5 @@
 // The conversation so far, and what it has done to each family's goodwill.
-import ./challenge { Challenge }
+import ./challenge { Challenge, answers_to }
 import ./grammar { Sentence }
 import ./script
 import ./secret { DayNumber }
@@ -15,6 +15,29 @@ pub type Day { pub readonly number: DayNumber, pub readonly exchanges: List<Exch
   }
   // A day is no longer than the phrasebook.
   claim if @exchanges.last() is some(last) { @exchanges.size <= Int(last.line.gist) + 1 }
+  // Only a challenge is answered, and the talk never goes on past one that hasn't been.
+  claim every exchange in @exchanges {
+    if exchange.answer is not none { challenge.surprise(exchange) is not none }
+  }
+  claim every at in 1..@exchanges.size {
+    if challenge.surprise(@exchanges[at - 1]) is not none { @exchanges[at - 1].answer is not none }
+  }
+  // A family is only persuaded after a reaction that was too warm, and never twice.
+  claim every exchange in @exchanges {
+    if exchange.answer == :persuade { challenge.surprise(exchange) == :too_warm }
+  }
+  claim every family: Family { answers_to(family, :persuade, @exchanges) <= 1 }
+  claim every at, exchange in @exchanges {
+    exchange.answer_cost == cost_due(exchange, @exchanges[..at])
+  }
+
+spec fn cost_due(exchange: Exchange, earlier: [Exchange]) -> Int {
+  match exchange.answer {
+    some(:correct) => 1
+    some(:bluff) => answers_to(exchange.remark().speaker.family, :bluff, earlier) + 1
+    some(:persuade) | none => 0
+  }
+}
 
 pub fn Day.new(number: DayNumber) -> Day { Day { number } }
 
@@ -28,6 +51,7 @@ pub fn Day.next_line(self) -> Line? {
 
 pub fn Day.record(edit self, exchange: Exchange) {
   proved require @next_line() == exchange.line and exchange.day == @number
+  proved require @open_challenge() is none and exchange.answer is none
   claim @exchanges == old @exchanges + [exchange] and @number == old @number
 
   @exchanges.push(exchange)
@@ -41,6 +65,15 @@ pub fn Day.open_challenge(self) -> Challenge? {
 // Answers the open challenge, and returns its exchange as that leaves it.
 pub fn Day.answer(edit self, answer: Answer) -> Exchange {
   proved require @open_challenge() is some(open) and (answer != :persuade or open.can_persuade)
+  claim @exchanges == (old @exchanges)[..(old @exchanges).size - 1] + [result]
+    and @number == old @number
+  claim result.answer == answer and @open_challenge() is none
+
+  // The player pays the price that was offered, and their questions and first try stay on record.
+  claim (old self).open_challenge() is some(open)
+    and result.answer_cost == open.cost(answer)
+    and result.first == open.exchange.first
+    and result.asked == open.exchange.asked
 
   open = @open_challenge() else panic("only a challenge is answered")
   answered = open.exchange.answered(answer, open.cost(answer))

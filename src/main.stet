@@ -24,9 +24,10 @@ fn main() -> u8 {
   claim after play.run(played, _) returned _ { closing.show(played) called }
   claim after play.run(played, _) failed _ { closing.show(played) called }
 
-  // Nothing fills a gap behind the player's back.
+  // Nothing fills a gap or answers a challenge behind the player's back.
   claim never uses Turn.supply except [play.fill_gaps]
   claim never uses Turn.ask except [play.fill_gaps]
+  claim never uses Day.answer except [play.face_challenge]
 
   // Input is only ever read in small pieces, so one long line can't use up memory.
   claim before io.Reader.read_line(_, max_bytes) { max_bytes <= 65_536 }

@@ -52,6 +52,8 @@ const complaint = "That isn't one of the choices. Everyone waits."
 // Plays the day as far as it gets. If the input fails, the day keeps what was delivered before
 // that.
 pub fn run(edit today: Day, edit input: io.Reader) {
+  proved require today.open_challenge() is none
+
   // What the listeners are shown to hear, and what the day records, is the player's translation
   // or their correction of it.
   claim before show_delivery(heard) {
@@ -70,6 +72,15 @@ pub fn run(edit today: Day, edit input: io.Reader) {
 
   claim today.exchanges.size == old today.exchanges.size + Day.record.calls.size
 
+  // No sentence is challenged twice, and a challenge is only left open by a player who leaves.
+  claim before face_challenge(_, _, _) {
+    after face_challenge(_, _, _) returned _ { Day.record called }
+  }
+
+  claim if succeeds {
+    today.open_challenge() is none or last face_challenge returned false
+  }
+
   claim if succeeds {
     today.next_line() is none or last fill_gaps returned false or last face_challenge returned false
   }
@@ -81,6 +92,8 @@ pub fn run(edit today: Day, edit input: io.Reader) {
   page.paragraph(help)
 
   while today.next_line() is some(line) {
+    invariant today.open_challenge() is none
+
     var turn = Turn(today.number, line)
     show_scene_opened_by(line)
     show_remark(turn)
@@ -157,6 +170,23 @@ fn fill_gaps(edit turn: Turn, edit input: io.Reader) -> Bool {
 // Returns false if the player leaves without answering.
 fn face_challenge(edit today: Day, open: Challenge, edit input: io.Reader) -> Bool {
   proved require today.open_challenge() == open
+  claim show_challenge(old today, open) called
+  claim if succeeds and result { today.open_challenge() is none }
+  claim today.exchanges.size == old today.exchanges.size
+
+  // The challenge is answered just as the player says, and leaving it changes nothing.
+  claim before Day.answer(_, answer) { last read_answer returned some(chosen) and chosen == answer }
+  claim after read_answer(_, _, _) returned some(answer) { Day.answer(_, answer) called }
+  claim if fails or not result { identical(today, old today) }
+
+  // The listeners hear a correction, and nothing of any other answer.
+  claim after Day.answer(_, answer) returned answered {
+    if answer == :correct { show_delivery(answered.heard) called }
+  }
+
+  claim before show_delivery(heard) {
+    last Day.answer(_, :correct) returned corrected and corrected.heard == heard
+  }
 
   answer = read_answer(today, open, edit input) else return false
   answered = today.answer(answer)
@@ -167,6 +197,20 @@ fn face_challenge(edit today: Day, open: Challenge, edit input: io.Reader) -> Bo
 
 // Returns none if the player leaves.
 fn read_answer(today: Day, open: Challenge, edit input: io.Reader) -> Answer? {
+  claim if succeeds and result == :persuade { open.can_persuade }
+
+  // No answer is ignored or made up, and a slip never ends the day.
+  claim every read_choice(_, _) returned choice {
+    if choice is some(:answer(answer)) { succeeds and result == answer }
+  }
+
+  claim if succeeds {
+    last read_choice(_, :challenge(open.can_persuade)) returned choice and match result {
+      some(answer) => choice == :answer(answer)
+      none => choice == :quit
+    }
+  }
+
   prompt = Prompt.challenge(open.can_persuade)
   show_challenge(today, open)
   loop {
