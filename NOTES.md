@@ -28,7 +28,7 @@ None.
 - Each mark that's heard moves the listeners' goodwill by -2 to 2. A family starts at 0, and ends
   cold below 0, civil from 0 to 2, and fond from 3.
 - A challenge goes by the whole sentence, so two unmeant marks may cancel out. It shows what was
-  meant and both families' goodwill, at no cost.
+  meant, both reactions' worth and both families' goodwill, at no cost. `help` shows it again.
 - Only the speaker's family pays for an answer: 1 for `correct`, nothing for `persuade`, and for
   `bluff` 1 more than the number of bluffs that it has already had that day.
 - `persuade` is offered only if the reaction was too warm, and the speaker's family hasn't been

@@ -11,7 +11,16 @@ speak both of their languages.
 So each remark leaves out something that your translation has to say. Read the speaker's manner and
 guess, choose what would go down best, or `ask` and risk an awkward moment. The relatives reply to
 what they heard. After six scenes you get one of nine endings, each family's account of the day,
-and what was added and lost in each sentence.
+and what was added and lost in each sentence, with what it did to their goodwill.
+
+Speakers can see their listeners' faces. If a sentence earns at least 2 more or 2 less goodwill than
+what they meant, they demand to know what you said. You're shown what they meant, and then choose:
+
+| Answer | What happens | It costs the speaker's family |
+|-|-|-|
+| `correct` | You say it again as it was meant, and that replaces your first try. | 1 |
+| `bluff` | Your translation stands. | 1 for your first bluff to them, 2 for your second, and so on |
+| `persuade` | The speaker adopts your version, so it doesn't count as never meant. It's offered if the reaction was too warm, until that family has been persuaded once. | nothing |
 
 ## Playing
 
@@ -27,28 +36,38 @@ input, skips to the accounts. For example, `echo seen | tmp/main --day 1` has th
        Became: Durn skelda gorm brusk murd-ak.
        Lost:   speaking down, to a junior (ni)
        Added:  seen first-hand (-ak), but Ioma meant "heard"
+       Effect: Dorviks -1, Amalus 0 (unanswered)
 
 ## What's proved
 
 - A translation fills each distinction that its language requires, once, and no other. Which
   sentences are facts, or have a "we", is taken from the phrasebook.
 - It says the same thing as its original, in the other language, with just the distinctions that
-  were filled in.
+  were filled in. Only `correct` changes it after that, and then every mark is as it was meant.
 - A gap is only filled by the choice that you last typed, by its word or its number. One line never
   fills two gaps, and a line that's a choice is never ignored, unless it's over 4,096 bytes long.
   Finding the end of such a long line is only tested.
 - A gap that you ask about is filled with what the speaker meant. The answer, and any hint, is the
   one that the script has for that meaning. Printing them is only tested.
-- The next remark, and the listeners' goodwill and memory of a sentence, depend only on its
-  translation: not on the original, on what was meant, or on what you asked.
+- The next remark, and the listeners' goodwill and memory of a sentence, depend only on the
+  translation that stands: not on the original, on what was meant, on what you asked, on a first try
+  that you withdrew, or on whether you bluffed or persuaded.
+- You're challenged just when your first translation of a sentence earns 2 or more above or below
+  what the meant marks would have. It happens at most once a sentence, and never to a faithful one.
+  What the challenge prints is only tested.
+- A challenge is only answered as you typed, and a correction is always delivered. If you leave or
+  the input fails there, the translation stands and nothing is charged for the challenge.
+- Each answer costs what the table above says. `persuade` is accepted just when the reaction was too
+  warm and that family hasn't been persuaded yet.
 - If the script has a reply to a mark that was heard, that reply is the next remark. No scene is
-  skipped, and the talk only runs out in the last one.
+  skipped, no remark is made twice, and the talk only runs out in the last one.
 - A sentence moves its listeners' goodwill by what the script gives for the marks that they heard.
-  It costs the speakers just what the script charges for your questions, once each. Adding that up
-  over the day is only tested.
+  It costs the speakers just what the script charges for your questions, once each, and the cost of
+  any answer to their challenge. Adding that up over the day is only tested.
 - The lists of what was added and lost have exactly the distinctions that are in one sentence and
   not the other, once each. An addition is classed and counted as unmeant just when the speaker
-  meant something else, so an answer that you asked for never is.
+  meant something else and wasn't persuaded, so an answer that you asked for never is. It's classed
+  as corrected just when a correction changed it.
 - The steps that show a translation and add it to the day are run on each one that's finished, and
   the day ends with as many sentences as were added to it.
 - Once a day has begun, the steps that print both accounts and the comparison are run on it, whether
@@ -63,12 +82,14 @@ input, skips to the accounts. For example, `echo seen | tmp/main --day 1` has th
 
 - All that's printed. From the first scene on, whole games are compared word for word with a plain
   model, src/model.tests, which has its own copy of the rules and labels. They include generated
-  games, every hint, answer and reaction, all nine endings, and leaving at each prompt.
+  games, every hint, answer, reaction and demand, all nine endings, and leaving at each prompt.
+- That each family's printed effects add up to its printed goodwill, and that its account and the
+  ending go by that.
 - The invented words, the introduction and the layout, which the model doesn't check, by examples.
   One is a recorded game: if you reword it, record it again with
   `printf 'seen\nbluff\nask\n' | tmp/main --day 7 > src/golden/day7.txt`, and read the difference.
 - That a slip or `help` changes nothing else in the game.
-- That the script always moves forward and reaches its end. A test walks every branch.
+- That every remark in the script can be reached. A test walks every branch.
 - The odds of each meaning and hint, and that a day's number keeps its meaning. The proofs take
   "what the speaker meant" to be whatever was drawn for that day.
 
@@ -76,6 +97,7 @@ Nothing checks that the writing itself is apt, such as whether a hint's words su
 
 ## The code
 
-In src/, `phrasebook`, `grammar` and `speech` are the languages. `story`, `script` and scenes/ are
-the writing. `secret`, `turn` and `day` are the rules of play, and `comparison`, `account` and
-`ending` look back on a day. `play` and `closing` put all of it on the terminal.
+In src/, `phrasebook`, `grammar` and `speech` are the languages. `story`, `script`, `demands` and
+scenes/ are the writing. `secret`, `turn`, `challenge` and `day` are the rules of play, and
+`comparison`, `account` and `ending` look back on a day. `play` and `closing` put all of it on the
+terminal.
