@@ -1,10 +1,10 @@
 // The conversation so far, and what it has done to each family's goodwill.
 import ./challenge { Challenge, answers_to }
-import ./grammar { Sentence }
+import ./grammar { Mark, Sentence }
 import ./script
 import ./secret { DayNumber }
 import ./story { Family, Line }
-import ./turn { Answer, Exchange, true_intent }
+import ./turn { Answer, Exchange, Turn, true_intent }
 
 pub type Day { pub readonly number: DayNumber, pub readonly exchanges: List<Exchange> = [] }
   claim every exchange in @exchanges { exchange.day == @number }
@@ -47,6 +47,17 @@ pub fn Day.next_line(self) -> Line? {
 
   last = @exchanges.last() else return script.first_line()
   script.line_after(last.heard)
+}
+
+// The marks that `same` would fill now, or none if it isn't offered. They're those of the last
+// translation into the listener's language that this remark has gaps for, so they may lack a "we".
+pub fn Day.reusable_marks(self, turn: Turn) -> List<Mark>? {
+  claim if result is some(marks) { turn.draft.can_begin_with(marks) }
+
+  if not turn.draft.marks.is_empty() { return none }
+  said = turn.draft.original
+  last = try @exchanges.last_where(exchange => exchange.heard.language == said.language.other())
+  said.gaps().filter_map(gap => last.heard.mark(gap))
 }
 
 pub fn Day.record(edit self, exchange: Exchange) {

@@ -1,5 +1,4 @@
 import ./players { Player }
-import ./turn { Turn }
 
 fn as_listeners(today: Day) -> List<(Line, Int, List<Text>)> {
   today.exchanges.map(exchange => {
@@ -84,4 +83,53 @@ test "each family is persuaded once, for nothing" {
 
 test "nobody is persuaded to be liked less" (number: DayNumber) {
   expect costs_of(Player.wrecker.play(number, :persuade), :persuade, each(Family.all)) == []
+}
+
+fn Day.next_turn(self) -> Turn {
+  Turn(@number, @next_line() else panic("the day ended early"))
+}
+
+fn Day.deliver(edit self, marks: [Mark]) {
+  var turn = @next_turn()
+  for mark in marks { turn.supply(mark) }
+  @record(turn.finish())
+}
+
+test "marks can be reused at a first gap, from the last translation into that language" {
+  var today = Day(7)
+  expect today.reusable_marks(today.next_turn()) is none
+  today.deliver([:heard])
+  expect today.reusable_marks(today.next_turn()) is none
+  today.deliver([:up, :exclusive])
+
+  var turn = today.next_turn()
+  expect today.reusable_marks(turn) is some([:up, :exclusive])
+  turn.supply(:up)
+  expect today.reusable_marks(turn) is none
+
+  today.deliver([:up, :exclusive])
+  expect today.reusable_marks(today.next_turn()) is some([:heard])
+}
+
+test "it's the corrected marks that can be reused" {
+  var today = Day(7)
+  today.deliver([:heard])
+  today.deliver([:up, :inclusive])
+  _ = today.answer(:correct)
+  expect today.reusable_marks(today.next_turn()) is some([:level, :exclusive])
+}
+
+test "a \"we\" is only reused if both sentences have one" {
+  var today = Day(7)
+  today.deliver([:heard])
+  today.deliver([:level, :exclusive])
+  today.deliver([:up, :exclusive])
+  today.deliver([:heard])
+  today.deliver([:seen])
+  expect today.next_line()?.gist == :owed_cake
+  expect today.reusable_marks(today.next_turn()) is some([:up])
+
+  today.deliver([:level])
+  expect today.next_line()?.gist == :wedding_bill
+  expect today.reusable_marks(today.next_turn()) is some([:level])
 }

@@ -83,6 +83,11 @@ pub fn Draft.new(original: Sentence) -> Draft {
 
 pub fn Draft.next_gap(self) -> Distinction? { @original.gaps().get(@marks.size) }
 
+// Whether nothing is filled yet, and the marks are for the first gaps, in their order.
+pub spec fn Draft.can_begin_with(self, marks: [Mark]) -> Bool {
+  @marks.is_empty() and every at, mark in marks { @original.gaps().get(at) == mark.distinction }
+}
+
 pub fn Draft.fill(edit self, mark: Mark) {
   proved require @next_gap() == mark.distinction
   claim @marks == old @marks + [mark] and @original == old @original

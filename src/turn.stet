@@ -56,6 +56,15 @@ pub fn Turn.supply(edit self, mark: Mark) {
   @draft.fill(mark)
 }
 
+// Fills the first gaps with marks from an earlier translation, as the player's own choices.
+pub fn Turn.reuse(edit self, marks: [Mark]) {
+  proved require @draft.can_begin_with(marks)
+  claim @draft.marks == marks and @asked.is_empty()
+  claim @day == old @day and @line == old @line
+
+  for mark in marks { @draft.fill(mark) }
+}
+
 // Fills the next gap by asking the speaker, and returns what they had in mind.
 pub fn Turn.ask(edit self, gap: Distinction) -> Intent {
   proved require @draft.next_gap() == gap
