@@ -4,24 +4,32 @@ import ./grammar { Distinction, Mark }
 import ./turn { Answer }
 import ./wording
 
-pub type Command = supply(Mark) | ask | answer(Answer) | help | quit
+pub type Command = supply(Mark) | ask | same | answer(Answer) | help | quit
 
 // What the game is waiting for.
-pub type Prompt = gap(Distinction) | challenge(can_persuade: Bool)
+pub type Prompt = gap(Distinction, can_reuse: Bool) | challenge(can_persuade: Bool)
 
-// The choices that are listed for a prompt, which the player may also give by number.
+pub spec fn Prompt.is_for(self, gap: Distinction) -> Bool { self is :gap(open, _) and open == gap }
+
+// The choices at a prompt that the player may also give by number.
 pub fn menu(prompt: Prompt) -> List<Command> {
   match prompt {
-    :gap(gap) => gap.marks().map(mark => Command.supply(mark)) + [Command.ask]
+    :gap(gap, _) => gap.marks().map(mark => Command.supply(mark)) + [Command.ask]
     :challenge(true) => [:answer(:correct), :answer(:bluff), :answer(:persuade)]
     :challenge(false) => [:answer(:correct), :answer(:bluff)]
   }
+}
+
+// The other choices at a prompt, which only have a word.
+pub fn unnumbered(prompt: Prompt) -> List<Command> {
+  if prompt is :gap(_, true) { [:same, :help, :quit] } else { [:help, :quit] }
 }
 
 pub fn Command.keyword(self) -> Str {
   match self {
     :supply(mark) => wording.keyword(mark)
     :ask => "ask"
+    :same => "same"
     :answer(answer) => answer.name
     :help => "help"
     :quit => "quit"
@@ -33,10 +41,10 @@ spec fn reads_as(typed: [u8], word: [u8]) -> Bool {
 }
 
 pub fn parse(typed: [u8], prompt: Prompt) -> Command? {
-  claim if result is some(:supply(mark)) { prompt == :gap(mark.distinction) }
+  claim if result is some(:supply(mark)) { prompt.is_for(mark.distinction) }
 
   // Each choice is picked by its word or its number, and by nothing else.
-  claim if prompt is :gap(gap) {
+  claim if prompt is :gap(gap, _) {
     every at, mark in gap.marks() {
       (result == :supply(mark))
         == (reads_as(typed, wording.keyword(mark)) or reads_as(typed, "{at + 1}"))
@@ -44,8 +52,9 @@ pub fn parse(typed: [u8], prompt: Prompt) -> Command? {
   }
 
   claim (result == :ask)
-    == (prompt is :gap(gap)
+    == (prompt is :gap(gap, _)
       and (reads_as(typed, "ask") or reads_as(typed, "{gap.marks().size + 1}")))
+  claim (result == :same) == (prompt is :gap(_, true) and reads_as(typed, "same"))
   claim (result == :answer(:correct))
     == (prompt is :challenge(_) and (reads_as(typed, "correct") or reads_as(typed, "1")))
   claim (result == :answer(:bluff))
@@ -60,23 +69,25 @@ pub fn parse(typed: [u8], prompt: Prompt) -> Command? {
     if word == choice.keyword().bytes or word == "{at + 1}".bytes { return choice }
   }
 
-  [Command.help, Command.quit].first_where(choice => word == choice.keyword().bytes)
+  unnumbered(prompt).first_where(choice => word == choice.keyword().bytes)
 }
 
-expect parse("seen", :gap(:evidence)) == :supply(:seen)
-expect parse("  Narrow\t", :gap(:clusivity)) == :supply(:exclusive)
-expect parse("3", :gap(:rank)) == :supply(:down)
-expect parse("3", :gap(:evidence)) == :ask
-expect parse("QUIT", :gap(:rank)) == :quit
+expect parse("seen", :gap(:evidence, false)) == :supply(:seen)
+expect parse("  Narrow\t", :gap(:clusivity, false)) == :supply(:exclusive)
+expect parse("3", :gap(:rank, false)) == :supply(:down)
+expect parse("3", :gap(:evidence, false)) == :ask
+expect parse("QUIT", :gap(:rank, false)) == :quit
 
 test "any kind of space around a choice is ignored" {
   space = each("\u{a0}", "\u{2009}", "\u{202f}", "\u{3000}")
-  expect parse("{space}seen{space}", :gap(:evidence)) == :supply(:seen)
+  expect parse("{space}seen{space}", :gap(:evidence, false)) == :supply(:seen)
 }
 
 test "anything else is refused, even a mark for another gap" {
-  expect parse(each("", "0", "5", "-1", "seen", "up down", "99999999999999999999"), :gap(:rank))
-    is none
+  expect parse(
+    each("", "0", "5", "-1", "seen", "up down", "99999999999999999999"),
+    :gap(:rank, false),
+  ) is none
 }
 
 expect parse(" Correct ", :challenge(false)) == :answer(:correct)
@@ -90,5 +101,18 @@ test "persuade and its number are refused unless it's offered" {
 
 test "a gap and a challenge don't take each other's words" {
   expect parse(each("ask", "seen", "4"), :challenge(true)) is none
-  expect parse(each(Answer.all).name, :gap(:rank)) is none
+  expect parse(each(Answer.all).name, :gap(:rank, false)) is none
+}
+
+test "same is refused unless it's offered" {
+  typed = each("same", " SAME\t")
+  expect parse(typed, :gap(:rank, true)) == :same
+  expect parse(typed, :gap(:rank, false)) is none
+  expect parse(typed, :challenge(each(false, true))) is none
+}
+
+test "same has no number, and the other choices keep theirs" {
+  typed = "{each(0..=6)}"
+  gap = each(Distinction.all)
+  expect parse(typed, :gap(gap, true)) == parse(typed, :gap(gap, false))
 }

@@ -63,6 +63,14 @@ test "help repeats the rules and the gap" with scenarios {
   })
 }
 
+test "help explains same, and offers it again" with scenarios {
+  with_game(() => {
+    shown = transcript(7, "heard\nup\nnarrow\nhelp\n")
+    expect shown.count("type same to reuse the marks of your last translation") == 2
+    expect shown.count("as last time: up, narrow\n") == 2
+  })
+}
+
 test "help repeats the rules and the challenge" with scenarios {
   with_game(() => {
     shown = transcript(1, "seen\nhelp\n")
@@ -222,6 +230,7 @@ type Key =
   | wide
   | narrow
   | ask
+  | same
   | correct
   | bluff
   | persuade

@@ -90,6 +90,7 @@ type Game {
   rules: List<Text>,
   shown: List<Text> = [],
   delivered: List<Delivery> = [],
+  kept: List<Mark> = [],  // the marks that `same` took for the current remark
 }
 
 // What's shown for the lines that were typed, from the first scene on. `help` repeats the `rules`.
@@ -138,18 +139,36 @@ fn Game.interpret(edit self, line: Line, remark: Remark) -> List<Filling>? {
   }
 
   var fillings = List<Filling>()
+  @kept = []
   for readings in remark.readings.chunks_by(reading => reading.mark.distinction) {
-    fillings.push(try @fill(remark, readings))
+    offered = if fillings.is_empty() { @last_time(remark) } else { [] }
+    fillings.push(try @fill(remark, readings, offered))
   }
 
   fillings
 }
 
-fn Game.fill(edit self, remark: Remark, readings: [Reading]) -> Filling? {
+// The marks that the listener's family was last left with, apart from any that the remark can't
+// take.
+fn Game.last_time(self, remark: Remark) -> List<Mark> {
+  var marks = List<Mark>()
+  for delivery in @delivered {
+    if tongue_of(delivery.remark.listener) == tongue_of(remark.listener) {
+      marks = delivery.fillings.map(filling => filling.heard.mark)
+    }
+  }
+
+  marks.filter(mark => remark.readings.any(reading => reading.mark == mark))
+}
+
+fn Game.fill(edit self, remark: Remark, readings: [Reading], offered: [Mark]) -> Filling? {
   gap = readings[0].mark.distinction
   secret = Secret.of(@day, remark.gist, gap)
   meant = readings.first_where(reading => reading.mark == secret.mark) else panic("no reading")
   speaker = remark.speaker.title
+  if readings.first_where(reading => @kept.has(reading.mark)) is some(heard) {
+    return Filling { heard, meant, was_asked: false }
+  }
 
   var menu = "{tongue_of(remark.listener)} must say {question(gap)}. "
   menu.add(
@@ -160,7 +179,13 @@ fn Game.fill(edit self, remark: Remark, readings: [Reading]) -> Filling? {
   }
 
   menu.add(" {readings.size + 1} ask ask {speaker}, and risk an awkward moment")
-  prompt = "Type {readings.map(reading => label(reading.mark).word).join(", ")}, ask, help or quit."
+  var words = "{readings.map(reading => label(reading.mark).word).join(", ")}, ask"
+  if not offered.is_empty() {
+    menu.add(" same as last time: {offered.map(mark => label(mark).word).join(", ")}")
+    words.add(", same")
+  }
+
+  prompt = "Type {words}, help or quit."
   @shown.push("{menu} {prompt}")
 
   while not @typed.is_empty() {
@@ -175,6 +200,9 @@ fn Game.fill(edit self, remark: Remark, readings: [Reading]) -> Filling? {
       feeling = "(The {family_of(remark.speaker)} {embarrassments[meant.if_meant.awkwardness]}.)"
       @shown.push("You ask {speaker} {question(gap)}. {meant.if_meant.answer} {feeling}")
       return Filling { heard: meant, meant, was_asked: true }
+    } else if word == "same" and not offered.is_empty() {
+      @kept = offered
+      return @fill(remark, readings, [])
     } else if word == "quit" {
       return none
     } else if word == "help" {

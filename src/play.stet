@@ -4,7 +4,7 @@ import ./challenge { Challenge }
 import ./command { Command, Prompt }
 import ./day { Day }
 import ./demands
-import ./grammar { Distinction, Sentence }
+import ./grammar { Distinction, Mark, Sentence }
 import ./page
 import ./script
 import ./speech
@@ -38,8 +38,9 @@ const help = """
 
   Fill each gap by typing a word or its number. A speaker's manner may hint at
   what they mean. You can ask, and be told the truth, but they may resent it.
-  Try to bring the families together without putting words in their mouths. Type
-  help to see this again, or quit to end the day early.
+  Try to bring the families together without putting words in their mouths. At a
+  remark's first gap, type same to reuse the marks of your last translation into
+  that language. Type help to see this again, or quit to end the day early.
 
   Speakers watch their listeners, and challenge you if a sentence earns at least
   2 more or 2 less goodwill than what they meant. To correct it costs their
@@ -97,7 +98,7 @@ pub fn run(edit today: Day, edit input: io.Reader) {
     var turn = Turn(today.number, line)
     show_scene_opened_by(line)
     show_remark(turn)
-    if not fill_gaps(edit turn, edit input) { break }
+    if not fill_gaps(today, edit turn, edit input) { break }
 
     exchange = turn.finish()
     show_delivery(exchange.heard)
@@ -117,25 +118,26 @@ spec fn is_choice_unused() -> Bool {
 }
 
 // Returns false if the player leaves first.
-fn fill_gaps(edit turn: Turn, edit input: io.Reader) -> Bool {
+fn fill_gaps(today: Day, edit turn: Turn, edit input: io.Reader) -> Bool {
   claim if succeeds and result { turn.draft.next_gap() is none }
   claim turn.day == old turn.day and turn.line == old turn.line
 
   // A gap is only filled as the latest line says, and one line never fills two.
   claim before Turn.supply(_, mark) {
-    last read_choice(_, :gap(mark.distinction)) returned some(:supply(chosen))
+    last read_choice(_, prompt) returned some(:supply(chosen))
+      and prompt.is_for(mark.distinction)
       and chosen == mark
       and is_choice_unused()
   }
 
   claim before Turn.ask(_, gap) {
-    last read_choice(_, :gap(gap)) returned some(:ask) and is_choice_unused()
+    last read_choice(_, prompt) returned some(:ask) and prompt.is_for(gap) and is_choice_unused()
   }
 
   // No choice is ignored, and a slip never ends the day.
   claim after read_choice(_, _) returned some(:supply(mark)) { Turn.supply(_, mark) called }
   claim after read_choice(_, prompt) returned some(:ask) {
-    prompt is :gap(gap) and Turn.ask(_, gap) called
+    prompt is :gap(gap, _) and Turn.ask(_, gap) called
   }
 
   claim if succeeds and not result { last read_choice returned some(:quit) }
@@ -147,9 +149,11 @@ fn fill_gaps(edit turn: Turn, edit input: io.Reader) -> Bool {
 
   var needs_menu = true
   while turn.draft.next_gap() is some(gap) {
-    if needs_menu { show_gap(turn, gap) }
-    show_prompt(:gap(gap))
-    choice = read_choice(edit input, :gap(gap))
+    reusable = today.reusable_marks(turn)
+    prompt = Prompt.gap(gap, reusable is not none)
+    if needs_menu { show_gap(turn, gap, reusable) }
+    show_prompt(prompt)
+    choice = read_choice(edit input, prompt)
     needs_menu = choice is not none
     match choice {
       some(:supply(mark)) => turn.supply(mark)
@@ -157,6 +161,7 @@ fn fill_gaps(edit turn: Turn, edit input: io.Reader) -> Bool {
         intent = turn.ask(gap)
         show_question(turn, gap, intent)
       }
+      some(:same) => turn.reuse(reusable else panic("that wasn't offered"))
       some(:answer(_)) => panic("that isn't on a gap's menu")
       some(:help) => page.paragraph(help)
       some(:quit) => return false
@@ -217,7 +222,7 @@ fn read_answer(today: Day, open: Challenge, edit input: io.Reader) -> Answer? {
     show_prompt(prompt)
     match read_choice(edit input, prompt) {
       some(:answer(answer)) => return answer
-      some(:supply(_) | :ask) => panic("that isn't on a challenge's menu")
+      some(:supply(_) | :ask | :same) => panic("that isn't on a challenge's menu")
       some(:help) => {
         page.paragraph(help)
         show_challenge(today, open)
@@ -230,8 +235,9 @@ fn read_answer(today: Day, open: Challenge, edit input: io.Reader) -> Answer? {
 
 // Reads one line, and returns none if it's a slip. The end of the input counts as `quit`.
 fn read_choice(edit input: io.Reader, prompt: Prompt) -> Command? {
-  claim if succeeds and result is some(:supply(mark)) { prompt == :gap(mark.distinction) }
-  claim if succeeds and result is some(:ask) { prompt is :gap(_) }
+  claim if succeeds and result is some(:supply(mark)) { prompt.is_for(mark.distinction) }
+  claim if succeeds and result is some(:ask) { prompt is :gap(_, _) }
+  claim if succeeds and result is some(:same) { prompt is :gap(_, true) }
   claim if succeeds and result is some(:answer(answer)) {
     prompt is :challenge(can_persuade) and (answer != :persuade or can_persuade)
   }
@@ -295,13 +301,13 @@ fn show_sentence(sentence: Sentence) {
   }
 }
 
-fn show_gap(turn: Turn, gap: Distinction) {
+fn show_gap(turn: Turn, gap: Distinction, reusable: List<Mark>?) {
   proved require turn.draft.next_gap() == gap
 
   speaker = turn.remark().speaker.title
   page.paragraph("{turn.draft.original.language.other().title} must say {wording.question(gap)}.")
   page.item("", turn.hint(gap) else "{speaker}'s manner gives nothing away.")
-  for at, choice in command.menu(:gap(gap)) {
+  for at, choice in command.menu(:gap(gap, reusable is not none)) {
     label = "  {at + 1} {choice.keyword().pad_end(8)}"
     if choice is :supply(mark) {
       page.item(label, wording.meaning(mark))
@@ -309,12 +315,17 @@ fn show_gap(turn: Turn, gap: Distinction) {
       page.item(label, "ask {speaker}, and risk an awkward moment")
     }
   }
+
+  if reusable is some(marks) {
+    words = marks.map(mark => wording.keyword(mark)).join(", ")
+    page.item("    {Command.same.keyword().pad_end(8)}", "as last time: {words}")
+  }
 }
 
 fn show_prompt(prompt: Prompt) {
-  Console.print(
-    "Type {command.menu(prompt).map(choice => choice.keyword()).join(", ")}, help or quit."
-  )
+  choices = command.menu(prompt) + command.unnumbered(prompt)
+  words = choices.map(choice => choice.keyword())
+  Console.print("Type {words[..words.size - 1].join(", ")} or {words[words.size - 1]}.")
 }
 
 fn show_question(turn: Turn, gap: Distinction, intent: Intent) {
