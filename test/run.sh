@@ -28,3 +28,8 @@ grep -q '^arrivals: .*standard input' complaint
   "$PROGRAM" --day 7 > challenged
 [ "$(grep -c 'Everyone waits' challenged)" -eq 100001 ]
 grep -q 'Effect: Dorviks +1, Amalus -1 (corrected)' challenged
+
+# A flood of "same" stops at the first "we" that the last translation can't supply, which is Bram's.
+{ printf 'seen\nbluff\nask\n'; yes same | head -n 100001; echo narrow; } | "$PROGRAM" --day 7 > kept
+[ "$(grep -c 'Everyone waits' kept)" -eq 100000 ]
+grep -q 'Became: Ni amoi mimo pahu ine.' kept
