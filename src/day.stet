@@ -1,6 +1,6 @@
 // The conversation so far, and what it has done to each family's goodwill.
 import ./challenge { Challenge, answers_to }
-import ./grammar { Mark, Sentence }
+import ./grammar { Language, Mark, Sentence }
 import ./script
 import ./secret { DayNumber }
 import ./story { Family, Line }
@@ -49,10 +49,34 @@ pub fn Day.next_line(self) -> Line? {
   script.line_after(last.heard)
 }
 
+spec fn Day.is_last_into(self, language: Language, at: Int) -> Bool {
+  @exchanges.get(at)?.heard.language == language and every later, exchange in @exchanges {
+    if later > at { exchange.heard.language != language }
+  }
+}
+
 // The marks that `same` would fill now, or none if it isn't offered. They're those of the last
 // translation into the listener's language that this remark has gaps for, so they may lack a "we".
 pub fn Day.reusable_marks(self, turn: Turn) -> List<Mark>? {
+  proved require @next_line() == turn.line
   claim if result is some(marks) { turn.draft.can_begin_with(marks) }
+
+  spec language = turn.remark().listener.family.language
+  claim (result is not none)
+    == (turn.draft.marks.is_empty()
+      and @exchanges.any(exchange => exchange.heard.language == language))
+
+  spec gaps = turn.draft.original.gaps()
+  claim every at, exchange in @exchanges {
+    if result is some(marks) and @is_last_into(language, at) {
+      marks == exchange.heard.marks.filter(mark => gaps.has(mark.distinction))
+    }
+  }
+
+  // It's never offered in vain, and a "we" is the only gap that it can leave open.
+  claim if result is some(marks) {
+    marks.size == gaps.size or (marks.size == 1 and gaps == [:rank, :clusivity])
+  }
 
   if not turn.draft.marks.is_empty() { return none }
   said = turn.draft.original

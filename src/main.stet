@@ -26,6 +26,7 @@ fn main() -> u8 {
 
   // Nothing fills a gap or answers a challenge behind the player's back.
   claim never uses Turn.supply except [play.fill_gaps]
+  claim never uses Turn.reuse except [play.fill_gaps]
   claim never uses Turn.ask except [play.fill_gaps]
   claim never uses Day.answer except [play.face_challenge]
 

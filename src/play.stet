@@ -114,15 +114,17 @@ pub fn run(edit today: Day, edit input: io.Reader) {
 // Whether a choice has been read since a gap was last filled.
 spec fn is_choice_unused() -> Bool {
   (after Turn.supply(_, _) returned _ { read_choice called })
+    and (after Turn.reuse(_, _) returned _ { read_choice called })
     and (after Turn.ask(_, _) returned _ { read_choice called })
 }
 
 // Returns false if the player leaves first.
 fn fill_gaps(today: Day, edit turn: Turn, edit input: io.Reader) -> Bool {
+  proved require today.next_line() == turn.line
   claim if succeeds and result { turn.draft.next_gap() is none }
   claim turn.day == old turn.day and turn.line == old turn.line
 
-  // A gap is only filled as the latest line says, and one line never fills two.
+  // A gap is only filled as the latest line says, and only `same` fills two with one line.
   claim before Turn.supply(_, mark) {
     last read_choice(_, prompt) returned some(:supply(chosen))
       and prompt.is_for(mark.distinction)
@@ -134,7 +136,30 @@ fn fill_gaps(today: Day, edit turn: Turn, edit input: io.Reader) -> Bool {
     last read_choice(_, prompt) returned some(:ask) and prompt.is_for(gap) and is_choice_unused()
   }
 
+  // `same` fills the day's offer, and those are the marks that the latest menu was given.
+  claim before Turn.reuse(filling, marks) {
+    today.reusable_marks(filling) is some(offered) and offered == marks
+  }
+
+  claim before Turn.reuse(_, marks) {
+    last read_choice returned some(:same)
+      and is_choice_unused()
+      and last show_gap(_, _, offered) returned _
+      and offered is some(shown)
+      and shown == marks
+  }
+
+  // The menu is given the day's offer, and the prompt names and accepts just what the menu has.
+  claim before show_gap(filling, _, offered) { offered == today.reusable_marks(filling) }
+  claim before read_choice(_, prompt) {
+    last show_prompt(shown) returned _
+      and shown == prompt
+      and last show_gap(_, gap, offered) returned _
+      and prompt == :gap(gap, offered is not none)
+  }
+
   // No choice is ignored, and a slip never ends the day.
+  claim after read_choice(_, _) returned some(:same) { Turn.reuse called }
   claim after read_choice(_, _) returned some(:supply(mark)) { Turn.supply(_, mark) called }
   claim after read_choice(_, prompt) returned some(:ask) {
     prompt is :gap(gap, _) and Turn.ask(_, gap) called
@@ -149,6 +174,12 @@ fn fill_gaps(today: Day, edit turn: Turn, edit input: io.Reader) -> Bool {
 
   var needs_menu = true
   while turn.draft.next_gap() is some(gap) {
+    // After a slip, the menu that's on the screen is still the right one.
+    invariant needs_menu
+      or last show_gap(_, shown_gap, offered) returned _
+        and turn.draft.next_gap() == shown_gap
+        and offered == today.reusable_marks(turn)
+
     reusable = today.reusable_marks(turn)
     prompt = Prompt.gap(gap, reusable is not none)
     if needs_menu { show_gap(turn, gap, reusable) }

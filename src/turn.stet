@@ -56,11 +56,22 @@ pub fn Turn.supply(edit self, mark: Mark) {
   @draft.fill(mark)
 }
 
+spec fn Turn.after_supplying(self, marks: [Mark]) -> Turn {
+  require @draft.can_begin_with(marks)
+
+  var turn = self
+  for mark in marks { turn.supply(mark) }
+  turn
+}
+
 // Fills the first gaps with marks from an earlier translation, as the player's own choices.
 pub fn Turn.reuse(edit self, marks: [Mark]) {
   proved require @draft.can_begin_with(marks)
   claim @draft.marks == marks and @asked.is_empty()
   claim @day == old @day and @line == old @line
+
+  // The turn keeps no trace of how it got the marks, so nothing that follows can differ.
+  claim self == (old self).after_supplying(marks)
 
   for mark in marks { @draft.fill(mark) }
 }
