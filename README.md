@@ -38,15 +38,25 @@ input, skips to the accounts. For example, `echo seen | tmp/main --day 1` has th
        Added:  seen first-hand (-ak), but Ioma meant "heard"
        Effect: Dorviks -1, Amalus 0 (unanswered)
 
+To keep the same tone, type `same` at a remark's first gap. It delivers the remark with the marks of
+your last translation into that language, which the menu shows. If that one had a "we" and this one
+doesn't, its mark is left out. If only this one has a "we", you're still prompted for it.
+
 ## What's proved
 
 - A translation fills each distinction that its language requires, once, and no other. Which
   sentences are facts, or have a "we", is taken from the phrasebook.
 - It says the same thing as its original, in the other language, with just the distinctions that
   were filled in. Only `correct` changes it after that, and then every mark is as it was meant.
-- A gap is only filled by the choice that you last typed, by its word or its number. One line never
-  fills two gaps, and a line that's a choice is never ignored, unless it's over 4,096 bytes long.
-  Finding the end of such a long line is only tested.
+- A gap is only filled by the choice that you last typed, by its word or its number. No line but
+  `same` fills two gaps, and a line that's a choice is never ignored, unless it's over 4,096 bytes
+  long. Finding the end of such a long line is only tested.
+- `same` is accepted just at a remark's first gap, once something has been translated into the
+  listener's language, and never by a number. It takes those marks of the last such translation, as
+  it stands, that the remark has gaps for. A "we" is the only gap that it can leave open.
+- `same` leaves a remark exactly as filling in those marks one by one would, with no question asked.
+  The step that prints the menu is given those marks, and is given none where `same` is a slip.
+  Printing the menu and the prompt is only tested.
 - A gap that you ask about is filled with what the speaker meant. The answer, and any hint, is the
   one that the script has for that meaning. Printing them is only tested.
 - The next remark, and the listeners' goodwill and memory of a sentence, depend only on the
@@ -88,6 +98,8 @@ input, skips to the accounts. For example, `echo seen | tmp/main --day 1` has th
 - The invented words, the introduction and the layout, which the model doesn't check, by examples.
   One is a recorded game: if you reword it, record it again with
   `printf 'seen\nbluff\nask\n' | tmp/main --day 7 > src/golden/day7.txt`, and read the difference.
+- That a game with `same` prints just what it does with the menu's words typed in its place, apart
+  from the gaps' menus and prompts.
 - That a slip or `help` changes nothing else in the game.
 - That every remark in the script can be reached. A test walks every branch.
 - The odds of each meaning and hint, and that a day's number keeps its meaning. The proofs take
