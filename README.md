@@ -44,49 +44,63 @@ doesn't, its mark is left out. If only this one has a "we", you're still prompte
 
 ## What's proved
 
+These rules are about what the game decides. The words that it prints for them are only tested.
+"The script" is the written scenes, with their hints, answers, reactions and scores.
+
+**Translating**
 - A translation fills each distinction that its language requires, once, and no other. Which
   sentences are facts, or have a "we", is taken from the phrasebook.
-- It says the same thing as its original, in the other language, with just the distinctions that
-  were filled in. Only `correct` changes it after that, and then every mark is as it was meant.
-- A gap is only filled by the choice that you last typed, by its word or its number. No line but
-  `same` fills two gaps, and a line that's a choice is never ignored, unless it's over 4,096 bytes
-  long. Finding the end of such a long line is only tested.
-- `same` is accepted just at a remark's first gap, once something has been translated into the
-  listener's language, and never by a number. It takes those marks of the last such translation, as
-  it stands, that the remark has gaps for. A "we" is the only gap that it can leave open.
-- `same` leaves a remark exactly as filling in those marks one by one would, with no question asked.
-  The step that prints the menu is given those marks, and is given none where `same` is a slip.
-  Printing the menu and the prompt is only tested.
+- It says the same thing as its original, in the other language, with just the marks that were
+  filled in. Only `correct` changes it after that, and then every mark is as it was meant.
 - A gap that you ask about is filled with what the speaker meant. The answer, and any hint, is the
-  one that the script has for that meaning. Printing them is only tested.
+  script's one for that meaning.
+
+**Typing**
+- A gap is only filled by the choice that you last typed, and only `same` fills two with one line.
+  Which mark each word or number stands for is only tested.
+- A mark, `ask`, `same` or an answer to a challenge is never ignored where it's offered, unless its
+  line is over 4,096 bytes long. That `help` repeats the rules, and that `quit` or the end of the
+  input stops play, is only tested.
+- `same` is accepted just at a remark's first gap, once something has been translated into the
+  listener's language. It has no number.
+- `same` takes the marks of the last such translation, after any correction, and leaves out a "we"
+  that this remark doesn't have. A "we" is the only gap that it can leave open.
+- `same` has just the effect of choosing those marks one by one, and asks no question. The menu's
+  offer comes from the same marks, and there's no offer where `same` would be refused.
+
+**Reactions**
 - The next remark, and the listeners' goodwill and memory of a sentence, depend only on the
-  translation that stands: not on the original, on what was meant, on what you asked, on a first try
-  that you withdrew, or on whether you bluffed or persuaded.
-- You're challenged just when your first translation of a sentence earns 2 or more above or below
-  what the meant marks would have. It happens at most once a sentence, and never to a faithful one.
-  What the challenge prints is only tested.
+  translation that stands. They don't depend on the original, what was meant, what you asked, a first
+  try that you withdrew, or whether you bluffed or persuaded.
+- If the script has a reply to a mark that was heard, that reply is the next remark. The talk never
+  jumps over a scene or repeats a remark, and only runs out in the last scene. That it starts in the
+  first is only tested.
+- A sentence moves its listeners' goodwill by what the script gives for the marks that they heard.
+  It costs the speakers just the script's price for each of your questions, and the cost of any
+  answer to their challenge. Adding that up over the day is only tested.
+
+**Challenges**
+- You're challenged just when your first translation of a sentence earns at least 2 more or 2 less
+  than the meant marks would have. It happens at most once a sentence, and never to a faithful one.
 - A challenge is only answered as you typed, and a correction is always delivered. If you leave or
-  the input fails there, the translation stands and nothing is charged for the challenge.
+  the input fails there, the translation stands and the challenge costs nothing.
 - Each answer costs what the table above says. `persuade` is accepted just when the reaction was too
   warm and that family hasn't been persuaded yet.
-- If the script has a reply to a mark that was heard, that reply is the next remark. No scene is
-  skipped, no remark is made twice, and the talk only runs out in the last one.
-- A sentence moves its listeners' goodwill by what the script gives for the marks that they heard.
-  It costs the speakers just what the script charges for your questions, once each, and the cost of
-  any answer to their challenge. Adding that up over the day is only tested.
-- The lists of what was added and lost have exactly the distinctions that are in one sentence and
-  not the other, once each. An addition is classed and counted as unmeant just when the speaker
-  meant something else and wasn't persuaded, so an answer that you asked for never is. It's classed
-  as corrected just when a correction changed it.
-- The steps that show a translation and add it to the day are run on each one that's finished, and
-  the day ends with as many sentences as were added to it.
-- Once a day has begun, the steps that print both accounts and the comparison are run on it, whether
-  you finish, quit or the input ends or fails. What they print is only tested. A signal such as
-  Ctrl-C, or a closed pipe, stops the program without them.
-- The script has an entry for every way to fill every gap, and the game never panics. That an
+
+**The end of the day**
+- Every translation that you finish is delivered, and kept for the accounts and the comparison.
+- Whenever play stops, even because the input fails, the game goes on to both accounts and the
+  comparison. The exceptions are a signal such as Ctrl-C, and a closed output pipe.
+- The lists of what was added and lost have exactly the marks that are in one sentence and not the
+  other, once each.
+- A mark counts as never meant just when the speaker meant another and wasn't persuaded, so one that
+  you asked for never does. It counts as corrected just when a correction changed it.
+
+**Crashes and memory**
+- The game never panics, and the script has an entry for every way to fill every gap. That an
   entry's hint, answer and reaction aren't blank is only tested.
-- Input is only read in small pieces, however long a line is. That the pieces aren't kept is only
-  tested.
+- Input is only read in small pieces, however long a line is. That an overlong line is dropped, and
+  the next one is still read, is only tested.
 
 ## What's only tested
 
