@@ -1,11 +1,7 @@
 # Notes
 
 ## Open questions about the spec
-- What should `same` do when a remark has a "we", and my last Oluan translation had none? That
-  happens every day, at "We are paying for the wedding". The ticket has it deliver at once, but that
-  would leave the "we" unfilled (rule 1) or fill it with a mark that I didn't choose (rule 2). For
-  now it's still offered: it shows and fills just the rank, and I'm then prompted for the "we". It
-  could instead be withheld there, or reach back to an earlier "we" if there is one.
+None.
 
 ## Rules that must always hold
 1. My translation always fills every distinction that its language requires, once, and no other.
@@ -27,6 +23,7 @@
 - Every meaning of a gap is equally likely, and about one gap in three has no hint.
 - `same` takes the marks of the day's last translation into the listener's language, as it stands,
   and leaves out a "we" that this remark doesn't have. The menu shows just the marks that it takes.
+  If only this remark has a "we", it fills the rank, and I'm then prompted for the "we".
 - `same` has no number. It's offered only at a remark's first gap, once there's such a translation.
   Anywhere else, including at a challenge, it's a slip.
 - A mark that `same` fills counts as typed, however it was got last time. No question is charged, the
