@@ -580,3 +580,86 @@ test "same plays just as typing the menu's marks does" (number: DayNumber) with 
     expect without_gap_menus(short) == without_gap_menus(long)
   })
 }
+
+// Checks that a demand comes between the listeners' mood and the numbers for it.
+fn check_demand(shown: Str, mood: Str, demand: Str, numbers: Str) {
+  expect shown.contains("(The {mood}.)\n{demand} (The reaction was {numbers}.)")
+}
+
+const hedda_expected_worse =
+  `"That went less badly than I expected," Hedda rules. "State what you said."`
+
+const hedda_expected_better =
+  `"I expected better than that," says Hedda. "Tell the court what you said."`
+
+test "a speaker who expected worse doesn't speak of pleasing listeners who cooled" with scenarios {
+  with_game(() => {
+    hedda = shown_for(8, "heard down wide")
+    check_demand(
+      hedda,
+      "Amalus cool a little",
+      hedda_expected_worse,
+      "too warm: -1, where Hedda expected -3",
+    )
+    expect hedda.contains("Type correct, bluff, persuade, help or quit.")
+    expect hedda.contains("Goodwill: Dorviks +1, Amalus -1.")
+
+    bram = shown_for(11, "seen down down wide")
+    check_demand(
+      bram,
+      "Amalus cool a little",
+      `Bram opens one eye. "That went less badly than I expected. What did I say?"`,
+      "too warm: -1, where Bram expected -3",
+    )
+    expect bram.contains("Type correct, bluff, persuade, help or quit.")
+    expect bram.contains("Goodwill: Dorviks -1, Amalus -3.")
+  })
+}
+
+test "a speaker who expected better doesn't speak of offending listeners who warmed"
+    with scenarios {
+  with_game(() => {
+    shown = shown_for(8, "heard down narrow up narrow heard seen down up narrow")
+    check_demand(
+      shown,
+      "Amalus warm a little",
+      hedda_expected_better,
+      "too cold: +1, where Hedda expected +3",
+    )
+    expect shown.contains("Goodwill: Dorviks 0, Amalus -1.")
+  })
+}
+
+test "listeners who weren't moved are called neither pleased nor offended" with scenarios {
+  with_game(() => {
+    check_demand(
+      shown_for(2, "seen level"),
+      "Amalus take it in their stride",
+      hedda_expected_worse,
+      "too warm: 0, where Hedda expected -2",
+    )
+    check_demand(
+      shown_for(3, "heard up narrow"),
+      "Amalus take it in their stride",
+      hedda_expected_better,
+      "too cold: 0, where Hedda expected +2",
+    )
+  })
+}
+
+test "a speaker says so when the listeners really were pleased or offended" with scenarios {
+  with_game(() => {
+    check_demand(
+      shown_for(2, "seen up"),
+      "Amalus are delighted",
+      `"I never please people that much," says Hedda. "Read back the record."`,
+      "too warm: +2, where Hedda expected -2",
+    )
+    check_demand(
+      shown_for(7, "seen"),
+      "Dorviks cool a little",
+      `Ioma raps your ankle. "I did not order that face. What did you say?"`,
+      "too cold: -1, where Ioma expected +1",
+    )
+  })
+}
