@@ -28,10 +28,19 @@ pub fn surprise(exchange: Exchange) -> Surprise? {
   if excess >= 2 { :too_warm } else if excess <= -2 { :too_cold } else { none }
 }
 
+// What a speaker's demand says of the listeners' reaction.
+pub type Tenor = pleased | offended
+
+table Tenor.of(surprise: Surprise) -> Tenor {
+  :too_warm => :pleased
+  :too_cold => :offended
+}
+
 // A challenge that's waiting for its answer.
 pub data Challenge {
   exchange: Exchange,
   surprise: Surprise,
+  tenor: Tenor,
   bluff_cost: AnswerCost,
   can_persuade: Bool,
 }
@@ -52,6 +61,11 @@ pub fn Challenge.of(exchange: Exchange, earlier: [Exchange]) -> Challenge? {
     open.exchange == exchange and open.surprise == surprise(exchange)
   }
 
+  // The demand is never at odds with the reaction that the player has just been shown.
+  spec warmth = script.scripted_warmth(exchange.heard)
+  claim if result?.tenor == :pleased { warmth > 0 }
+  claim if result?.tenor == :offended { warmth < 0 }
+
   spec speakers = exchange.remark().speaker.family
   claim if result is some(open) { open.bluff_cost == answers_to(speakers, :bluff, earlier) + 1 }
   claim if result is some(open) {
@@ -65,6 +79,7 @@ pub fn Challenge.of(exchange: Exchange, earlier: [Exchange]) -> Challenge? {
   Challenge {
     exchange,
     surprise: reaction,
+    tenor: Tenor.of(reaction),
     bluff_cost: 1 + times_given(earlier, :bluff, family),
     can_persuade: reaction == :too_warm and times_given(earlier, :persuade, family) == 0,
   }

@@ -1,7 +1,7 @@
 // These tests run the real main on a simulated machine.
 import random
 import server/scenarios { becomes_true, run_command, start_command }
-import ./challenge { Surprise }
+import ./challenge { Tenor }
 import ./demands
 import ./model
 import ./players { Player }
@@ -265,7 +265,7 @@ test "every hint, answer, reaction, demand and memory is shown just where the mo
   }
 
   for speaker in Person.all {
-    for surprise in Surprise.all { unseen.add(demands.words(speaker, surprise)) }
+    for tenor in Tenor.all { unseen.add(demands.words(speaker, tenor)) }
   }
 
   with_game(() => {

@@ -290,9 +290,9 @@ fn Game.challenge(edit self, remark: Remark, fillings: [Filling]) -> (Outcome, I
 
 fn accusation(speaker: Person, fillings: [Filling], earned: Int, hoped: Int) -> Text {
   var text = if earned > hoped {
-    "{demands.words(speaker, :too_warm)} (The reaction was too warm:"
+    "{demands.words(speaker, :pleased)} (The reaction was too warm:"
   } else {
-    "{demands.words(speaker, :too_cold)} (The reaction was too cold:"
+    "{demands.words(speaker, :offended)} (The reaction was too cold:"
   }
 
   text.add(" {with_sign(earned)}, where {speaker.title} expected {with_sign(hoped)}.)")

@@ -379,7 +379,7 @@ fn show_delivery(heard: Sentence) {
 fn show_challenge(today: Day, open: Challenge) {
   exchange = open.exchange
   speaker = exchange.remark().speaker
-  page.paragraph(demands.words(speaker, open.surprise))
+  page.paragraph(demands.words(speaker, open.tenor))
 
   fault = if open.surprise == :too_warm { "warm" } else { "cold" }
   earned = wording.signed(script.warmth_of(exchange.first))
