@@ -17,6 +17,7 @@ None.
    and so never for a faithful translation.
 8. Each family's printed effects add up to its printed goodwill, which is what its account and the
    ending go by.
+9. No demand contradicts the reaction that it follows.
 
 ## Other rules
 - Keldic marks evidence only on facts, so "Let us go home" is translated without the player.
@@ -36,6 +37,9 @@ None.
   cold below 0, civil from 0 to 2, and fond from 3.
 - A challenge goes by the whole sentence, so two unmeant marks may cancel out. It shows what was
   meant, both reactions' worth and both families' goodwill, at no cost. `help` shows it again.
+- A demand speaks of the listeners as pleased if the reaction was too warm and the whole sentence
+  warmed them, and as offended if it was too cold and cooled them. Otherwise the speaker only says
+  that it went better or worse than they expected.
 - Only the speaker's family pays for an answer: 1 for `correct`, nothing for `persuade`, and for
   `bluff` 1 more than the number of bluffs that it has already had that day.
 - `persuade` is offered only if the reaction was too warm, and the speaker's family hasn't been

@@ -82,6 +82,9 @@ These rules are about what the game decides. The words that it prints for them a
 **Challenges**
 - You're challenged just when your first translation of a sentence earns at least 2 more or 2 less
   than the meant marks would have. It happens at most once a sentence, and never to a faithful one.
+- The speaker has the demand for pleased listeners just when the reaction was too warm and the
+  sentence warmed them, and the one for offended listeners just when it was too cold and cooled them.
+  Otherwise they have the one for having expected worse or better, whichever is so.
 - A challenge is only answered as you typed, and a correction is always delivered. If you leave or
   the input fails there, the translation stands and the challenge costs nothing.
 - Each answer costs what the table above says. `persuade` is accepted just when the reaction was too
@@ -106,7 +109,8 @@ These rules are about what the game decides. The words that it prints for them a
 
 - All that's printed. From the first scene on, whole games are compared word for word with a plain
   model, src/model.tests, which has its own copy of the rules and labels. They include generated
-  games, every hint, answer, reaction and demand, all nine endings, and leaving at each prompt.
+  games, every hint, answer and reaction, all 136 ways to be challenged, all nine endings, and
+  leaving at each prompt.
 - That each family's printed effects add up to its printed goodwill, and that its account and the
   ending go by that.
 - The invented words, the introduction and the layout, which the model doesn't check, by examples.
@@ -119,7 +123,8 @@ These rules are about what the game decides. The words that it prints for them a
 - The odds of each meaning and hint, and that a day's number keeps its meaning. The proofs take
   "what the speaker meant" to be whatever was drawn for that day.
 
-Nothing checks that the writing itself is apt, such as whether a hint's words suggest its meaning.
+Nothing checks that the writing itself is apt, such as whether a hint's words suggest its meaning,
+or a demand's words suit the kind of reaction that it's written for.
 
 ## The code
 

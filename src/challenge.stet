@@ -29,11 +29,13 @@ pub fn surprise(exchange: Exchange) -> Surprise? {
 }
 
 // What a speaker's demand says of the listeners' reaction.
-pub type Tenor = pleased | offended
+pub type Tenor = pleased | offended | expected_worse | expected_better
 
-table Tenor.of(surprise: Surprise) -> Tenor {
-  :too_warm => :pleased
-  :too_cold => :offended
+fn Tenor.of(surprise: Surprise, warmth: Int) -> Tenor {
+  match surprise {
+    :too_warm => if warmth > 0 { :pleased } else { :expected_worse }
+    :too_cold => if warmth < 0 { :offended } else { :expected_better }
+  }
 }
 
 // A challenge that's waiting for its answer.
@@ -66,6 +68,16 @@ pub fn Challenge.of(exchange: Exchange, earlier: [Exchange]) -> Challenge? {
   claim if result?.tenor == :pleased { warmth > 0 }
   claim if result?.tenor == :offended { warmth < 0 }
 
+  // It goes the way of the surprise, and is only noncommittal where it has to be.
+  claim if result is some(open) {
+    match open.tenor {
+      :pleased => excess_warmth(exchange) > 0
+      :offended => excess_warmth(exchange) < 0
+      :expected_worse => excess_warmth(exchange) > 0 and warmth <= 0
+      :expected_better => excess_warmth(exchange) < 0 and warmth >= 0
+    }
+  }
+
   spec speakers = exchange.remark().speaker.family
   claim if result is some(open) { open.bluff_cost == answers_to(speakers, :bluff, earlier) + 1 }
   claim if result is some(open) {
@@ -79,7 +91,7 @@ pub fn Challenge.of(exchange: Exchange, earlier: [Exchange]) -> Challenge? {
   Challenge {
     exchange,
     surprise: reaction,
-    tenor: Tenor.of(reaction),
+    tenor: Tenor.of(reaction, script.warmth_of(exchange.first)),
     bluff_cost: 1 + times_given(earlier, :bluff, family),
     can_persuade: reaction == :too_warm and times_given(earlier, :persuade, family) == 0,
   }

@@ -265,7 +265,9 @@ test "every hint, answer, reaction, demand and memory is shown just where the mo
   }
 
   for speaker in Person.all {
-    for tenor in Tenor.all { unseen.add(demands.words(speaker, tenor)) }
+    // In this script, every sentence that an Amalu challenges has pleased or offended.
+    tenors: List<Tenor> = if speaker.family == :dorvik { Tenor.all } else { [:pleased, :offended] }
+    for tenor in tenors { unseen.add(demands.words(speaker, tenor)) }
   }
 
   with_game(() => {
@@ -280,10 +282,10 @@ test "every hint, answer, reaction, demand and memory is shown just where the mo
   expect unseen.keys() == []
 }
 
-// The lines that the player would type.
-fn typed_by(player: Player, number: DayNumber) -> List<Text> {
+// The lines that a player would type to get that far.
+fn typed_for(today: Day) -> List<Text> {
   var typed = List<Text>()
-  for exchange in player.play(number).exchanges {
+  for exchange in today.exchanges {
     for mark in exchange.first.marks {
       at = mark.distinction.marks().find(mark) else panic("not in the menu")
       typed.push(if exchange.asked.has(mark.distinction) { "ask" } else { "{at + 1}" })
@@ -300,7 +302,7 @@ test "each of the nine endings is given just when the model gives it" with scena
   with_game(() => {
     for number in 1..=100 {
       for player in Player.all {
-        shown = check_against_model(number, typed_by(player, number))
+        shown = check_against_model(number, typed_for(player.play(number)))
         at = shown.find("The way home") else panic("no closing")
         endings.add(shown[at + 1])
       }
@@ -662,4 +664,31 @@ test "a speaker says so when the listeners really were pleased or offended" with
       "too cold: -1, where Ioma expected +1",
     )
   })
+}
+
+test "in all 136 ways to be challenged, the demand suits the mood that's printed above it"
+    with scenarios {
+  var counts = Map<Tenor, Int>()
+  with_game(() => {
+    for today in players.every_delivery() {
+      open = today.open_challenge() else continue
+      shown = check_against_model(today.number, typed_for(today))
+      at = shown.find_last_where(paragraph => paragraph.contains("(The reaction was too"))
+        else panic("no challenge")
+      reaction = shown[at - 1]
+      has_warmed = reaction.ends_with("warm a little.)") or reaction.ends_with("are delighted.)")
+      has_cooled = reaction.ends_with("cool a little.)") or reaction.ends_with("turn frosty.)")
+      tenor: Tenor = if shown[at].contains("too warm:") {
+        if has_warmed { :pleased } else { :expected_worse }
+      } else {
+        if has_cooled { :offended } else { :expected_better }
+      }
+
+      expect shown[at].starts_with(demands.words(open.exchange.remark().speaker, tenor))
+      counts.increment(tenor)
+    }
+  })
+
+  expect counts[:pleased] + counts[:offended] == 103
+  expect counts[:expected_worse] + counts[:expected_better] == 33
 }

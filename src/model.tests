@@ -1,6 +1,7 @@
 // A plain model of what the player should see, written from SPEC.md and NOTES.md. It shares the
 // writing, the day's secrets and the invented words with the game, and has its own copy of every
 // rule and label, so that one slip can't change both.
+import ./challenge { Tenor }
 import ./demands
 import ./grammar { Distinction, Language, Mark, Sentence }
 import ./phrasebook { Gist }
@@ -288,13 +289,15 @@ fn Game.challenge(edit self, remark: Remark, fillings: [Filling]) -> (Outcome, I
   (:unanswered, 0)
 }
 
-fn accusation(speaker: Person, fillings: [Filling], earned: Int, hoped: Int) -> Text {
-  var text = if earned > hoped {
-    "{demands.words(speaker, :pleased)} (The reaction was too warm:"
-  } else {
-    "{demands.words(speaker, :offended)} (The reaction was too cold:"
-  }
+fn tenor(earned: Int, hoped: Int) -> Tenor {
+  if earned > max(hoped, 0) { return :pleased }
+  if earned < min(hoped, 0) { return :offended }
+  if earned > hoped { :expected_worse } else { :expected_better }
+}
 
+fn accusation(speaker: Person, fillings: [Filling], earned: Int, hoped: Int) -> Text {
+  var text = "{demands.words(speaker, tenor(earned, hoped))} (The reaction was too"
+  text.add(if earned > hoped { " warm:" } else { " cold:" })
   text.add(" {with_sign(earned)}, where {speaker.title} expected {with_sign(hoped)}.)")
   for Filling { heard, meant, .. } in fillings {
     if heard == meant { continue }

@@ -1,8 +1,9 @@
 // Players that tests can send through a day.
 import ./day { Day }
-import ./grammar { Distinction, Mark }
+import ./grammar { Distinction, Mark, Sentence }
 import ./secret { DayNumber, Secret }
-import ./turn { Answer, Turn }
+import ./story { Line }
+import ./turn { Answer, Exchange, Turn }
 
 // A mind reader supplies what was meant, a flatterer what pleases most, and a wrecker what pleases
 // least. A pedant asks every time, and a dozer takes the first choice. A matchmaker is faithful,
@@ -40,4 +41,37 @@ pub fn Player.play(self, number: DayNumber, answer: Answer = :bluff) -> Day {
   }
 
   today
+}
+
+// Each way to fill the turn's gaps without asking.
+fn translations(turn: Turn) -> List<Exchange> {
+  gap = turn.draft.next_gap() else return [turn.finish()]
+  gap.marks().flat_map(mark => {
+    var filled = copy turn
+    filled.supply(mark)
+    translations(filled)
+  })
+}
+
+// For each line, each meaning of it and each translation, a day that has just delivered that. The
+// first 50 days have every meaning between them.
+pub fn every_delivery() -> List<Day> {
+  var found = Map<(Line, Sentence, Sentence), Day>()
+  for number in 1..=50 {
+    var waiting: List<Day> = [Day(number)], visited = Set<Line>()
+    while waiting.pop() is some(before) {
+      line = before.next_line() else continue
+      if visited.has(line) { continue }
+      visited.add(line)
+      for exchange in translations(Turn(number, line)) {
+        var today = copy before
+        today.record(exchange)
+        found[(line, exchange.faithful(), exchange.heard)] = today
+        if today.open_challenge() is not none { _ = today.answer(:bluff) }
+        waiting.push(today)
+      }
+    }
+  }
+
+  found.values()
 }
