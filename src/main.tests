@@ -692,3 +692,26 @@ test "in all 136 ways to be challenged, the demand suits the mood that's printed
   expect counts[:pleased] + counts[:offended] == 103
   expect counts[:expected_worse] + counts[:expected_better] == 33
 }
+
+test "after a challenge, an account says that it was the father who replied" with scenarios {
+  words = "heard level narrow up narrow heard seen level level wide seen seen bluff ask ask"
+  with_game(() => {
+    shown = shown_for(7, words)
+    expect shown.contains(
+      "Ioma challenged the interpreter, who denied everything rather quickly. "
+        + "The father brought her his grief at losing a child, as a son would."
+    )
+    expect shown.contains("Goodwill: Dorviks +1, Amalus 0.")
+  })
+}
+
+test "after a question, an account says that it was the captain who replied" with scenarios {
+  with_game(() => {
+    shown = shown_for(4, "ask level down wide ask seen up ask ask ask")
+    expect shown.contains(
+      "The interpreter asked Hedda who outranks whom, and we wished that the floor would open. "
+        + "Three hundred cousins are coming. The captain has seen them."
+    )
+    expect shown.contains("Goodwill: Dorviks -2, Amalus -1.")
+  })
+}
