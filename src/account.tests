@@ -1,3 +1,5 @@
+import ./players
+import ./story { Person }
 import ./turn { Answer, Turn }
 
 // On day 1, Ioma has only heard about the soup.
@@ -44,4 +46,39 @@ test "only the speaker's family tells of a challenge, and differently for each a
   }
 
   expect told.size == 4
+}
+
+// What the other family calls a relative.
+table role(person: Person) -> Str {
+  :hedda => "mother"
+  :bram  => "father"
+  :osk   => "uncle"
+  :ioma  => "grandmother"
+  :pelo  => "captain"
+  :sefi  => "girl"
+}
+
+// Whether the text has a "he" or a "she" before it has said who the speaker is.
+fn has_stray_pronoun(text: Str, speaker: Person) -> Bool {
+  for word in text.lower_ascii().split_in(ascii_set_where(c => c is not 'a'..='z')) {
+    if word == speaker.title.lower_ascii() or word == role(speaker) { return false }
+    if word is "he" | "him" | "his" | "she" | "her" { return true }
+  }
+
+  false
+}
+
+// A remark's sentences may follow a question or a challenge, so they can't lean on what came
+// before.
+test "both accounts say who made a remark before they call anyone he or she" {
+  var stray = Set<Text>()
+  for today in players.every_delivery() {
+    exchange = today.exchanges.last() else panic("nothing was delivered")
+    for family in Family.all {
+      told = sentences(exchange, family)
+      if has_stray_pronoun(told.join(" "), exchange.remark().speaker) { stray.add(told[0]) }
+    }
+  }
+
+  expect stray.keys() == []
 }
