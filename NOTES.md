@@ -18,6 +18,8 @@ None.
 8. Each family's printed effects add up to its printed goodwill, which is what its account and the
    ending go by.
 9. No demand contradicts the reaction that it follows.
+10. An account says who replied, by name or as "the father" and so on, before it calls them "he" or
+    "she".
 
 ## Other rules
 - Keldic marks evidence only on facts, so "Let us go home" is translated without the player.

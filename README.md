@@ -118,6 +118,8 @@ These rules are about what the game decides. The words that it prints for them a
   `printf 'seen\nbluff\nask\n' | tmp/main --day 7 > src/golden/day7.txt`, and read the difference.
 - That a game with `same` prints just what it does with the menu's words typed in its place, apart
   from the gaps' menus and prompts.
+- That an account says who made each remark before it calls anyone "he" or "she". A test reads it
+  for every meaning and translation.
 - That a slip or `help` changes nothing else in the game.
 - That every remark in the script can be reached. A test walks every branch.
 - The odds of each meaning and hint, and that a day's number keeps its meaning. The proofs take

@@ -23,6 +23,7 @@ pub type Warmth = Int where -2 <= it <= 2
 pub type Awkwardness = Int where 0 <= it <= 2
 
 // Each `memory` in this file is a sentence for the account of the family whose side it describes.
+// Anything may come before a remark's memories, so they say who spoke before any "he" or "she".
 
 // What a speaker says, with the marks of their own language.
 pub data Line { gist: Gist, marks: List<Mark>, memory: Text }

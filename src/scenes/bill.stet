@@ -153,7 +153,8 @@ const many_cousins = Remark {
       if_heard: Response {
         reaction: `Hedda sits down on the trunk. "He has counted them, Bram."`,
         warmth: -2,
-        memory: "Three hundred cousins are coming. He has seen them. We are selling the goats.",
+        memory: "Three hundred cousins are coming. The captain has seen them. "
+          + "We are selling the goats.",
       },
     },
     Reading {

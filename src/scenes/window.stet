@@ -75,7 +75,7 @@ const lost_child = Remark {
       if_heard: Response {
         reaction: "Ioma pats his cheek. People have been bringing her their griefs for years.",
         warmth: 1,
-        memory: "He brought her his grief at losing a child, as a son would.",
+        memory: "The father brought her his grief at losing a child, as a son would.",
       },
     },
     Reading {
@@ -89,7 +89,7 @@ const lost_child = Remark {
       if_heard: Response {
         reaction: "Ioma lets the familiarity pass. It isn't the moment.",
         warmth: 0,
-        memory: "He spoke of losing a child, and forgot his manners, and she let him.",
+        memory: "The father spoke of losing a child, and forgot his manners, and she let him.",
       },
     },
     Reading {
@@ -103,7 +103,7 @@ const lost_child = Remark {
       if_heard: Response {
         reaction: "Ioma draws herself up. She has been called many things, but never a thief.",
         warmth: -2,
-        memory: "He spoke of losing a child, as though he had caught her stealing one.",
+        memory: "The father spoke of losing a child, as though he had caught her stealing one.",
       },
     },
     Reading {
@@ -153,7 +153,7 @@ const built_cradle = Remark {
       if_heard: Response {
         reaction: "Ioma is touched. It is proper to ask the eldest before anyone is born.",
         warmth: 1,
-        memory: "He has built a cradle, and very properly asked for her blessing on it.",
+        memory: "The father has built a cradle, and very properly asked for her blessing on it.",
       },
     },
     Reading {
@@ -167,7 +167,7 @@ const built_cradle = Remark {
       if_heard: Response {
         reaction: "Ioma opens her bag an inch. It is full of very small knitted hats.",
         warmth: 2,
-        memory: "He has built a cradle. He and Ioma now have an understanding.",
+        memory: "The father has built a cradle. He and Ioma now have an understanding.",
       },
     },
     Reading {
@@ -181,7 +181,7 @@ const built_cradle = Remark {
       if_heard: Response {
         reaction: "Ioma smiles thinly. If it is to be a contest, she will build a school.",
         warmth: -1,
-        memory: "He crowed that he has built a cradle. Ioma has sent for a carpenter.",
+        memory: "The father crowed that he has built a cradle. Ioma has sent for a carpenter.",
       },
     },
   ],
