@@ -715,3 +715,18 @@ test "after a question, an account says that it was the captain who replied" wit
     expect shown.contains("Goodwill: Dorviks -2, Amalus -1.")
   })
 }
+
+const day_3_to_the_ferry = "help heard up wide up narrow seen heard down up wide heard"
+
+test "the start and help both warn of hearsay like the ferry's, which still costs 1"
+    with scenarios {
+  with_game(() => {
+    shown = shown_for(3, day_3_to_the_ferry)
+    warning = "what the speaker ought to know at first hand. Then they scorn it."
+    expect shown.count(warning) == 1
+    expect model.paragraphs(transcript(3, "")).any(paragraph => paragraph.contains(warning))
+    expect after_each(shown, "Pelo to Hedda: My ferry leaks.")[0]
+      .contains("Effect: Dorviks -1, Amalus 0")
+    expect shown.contains("Goodwill: Dorviks 0, Amalus -1.")
+  })
+}
