@@ -120,6 +120,7 @@ These rules are about what the game decides. The words that it prints for them a
   from the gaps' menus and prompts.
 - That an account says who made each remark before it calls anyone "he" or "she". A test reads it
   for every meaning and translation.
+- That hearsay warms the Dorviks, except in just the remarks that `help` warns of.
 - That a slip or `help` changes nothing else in the game.
 - That every remark in the script can be reached. A test walks every branch.
 - The odds of each meaning and hint, and that a day's number keeps its meaning. The proofs take

@@ -13,7 +13,8 @@ his father Pelo, a ferry captain, and his sister Sefi, who is twelve.
 
 Keldic can't state a fact without saying whether it was seen or only heard.
 The Dorviks take what was seen as sworn testimony. They find hearsay modest,
-unless it's used to accuse someone.
+unless it's used to accuse someone, or is about what the speaker ought to know
+at first hand. Then they scorn it.
 
 Oluan can't say anything without speaking up, level or down. Up honors, level
 befriends, and down is for children. Its "we" is either wide, with the
