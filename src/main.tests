@@ -730,3 +730,12 @@ test "the start and help both warn of hearsay like the ferry's, which still cost
     expect shown.contains("Goodwill: Dorviks 0, Amalus -1.")
   })
 }
+
+const warning_about_endings = "not every ending can be reached on every day"
+
+test "the start and help both say that a day may not allow every ending" with scenarios {
+  with_game(() => {
+    expect transcript(3, "").count(warning_about_endings) == 1
+    expect shown_for(3, day_3_to_the_ferry).count(warning_about_endings) == 1
+  })
+}
