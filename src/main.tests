@@ -739,3 +739,16 @@ test "the start and help both say that a day may not allow every ending" with sc
     expect shown_for(3, day_3_to_the_ferry).count(warning_about_endings) == 1
   })
 }
+
+test "on any day and at any prompt, the goal is never set without that warning" (
+  number: DayNumber,
+  choices: List<MenuNumber>,
+) with scenarios {
+  typed = choices.map(choice => "{choice}\nhelp\n").join("")
+  with_game(() => {
+    goals = model.paragraphs(transcript(number, typed))
+      .filter(paragraph => paragraph.contains("bring the families together"))
+    expect not goals.is_empty()
+    for goal in goals { expect goal.contains(warning_about_endings) }
+  })
+}
