@@ -11,7 +11,8 @@ speak both of their languages.
 So each remark leaves out something that your translation has to say. Read the speaker's manner and
 guess, choose what would go down best, or `ask` and risk an awkward moment. The relatives reply to
 what they heard. After six scenes you get one of nine endings, each family's account of the day,
-and what was added and lost in each sentence, with what it did to their goodwill.
+and what was added and lost in each sentence, with what it did to their goodwill. Not every ending
+can be reached on every day.
 
 Speakers can see their listeners' faces. If a sentence earns at least 2 more or 2 less goodwill than
 what they meant, they demand to know what you said. You're shown what they meant, and then choose:

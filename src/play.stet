@@ -39,9 +39,10 @@ const help = """
 
   Fill each gap by typing a word or its number. A speaker's manner may hint at
   what they mean. You can ask, and be told the truth, but they may resent it.
-  Try to bring the families together without putting words in their mouths. At a
-  remark's first gap, type same to reuse the marks of your last translation into
-  that language. Type help to see this again, or quit to end the day early.
+  Try to bring the families together without putting words in their mouths, but
+  know that not every ending can be reached on every day. At a remark's first
+  gap, type same to reuse the marks of your last translation into that language.
+  Type help to see this again, or quit to end the day early.
 
   Speakers watch their listeners, and challenge you if a sentence earns at least
   2 more or 2 less goodwill than what they meant. To correct it costs their
