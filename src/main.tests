@@ -752,3 +752,19 @@ test "on any day and at any prompt, the goal is never set without that warning" 
     for goal in goals { expect goal.contains(warning_about_endings) }
   })
 }
+
+test "Ioma takes Osk's speaking up the same way, however she was spoken to before" with scenarios {
+  spoken_down_to = "heard down wide bluff up narrow seen heard down up wide heard "
+    + "seen down narrow bluff up wide"
+  spoken_up_to = "heard up wide up narrow seen heard down up wide heard seen up narrow up wide"
+  with_game(() => {
+    shown = shown_for(3, spoken_down_to)
+    expect not shown.contains("Everyone speaks up to her")
+    expect after_each(shown, "Osk to Ioma: We are a difficult family.")[0]
+      .contains("Effect: Dorviks 0, Amalus +2")
+    expect shown.contains("Goodwill: Dorviks -4, Amalus -5.")
+
+    reaction = "\nIoma sighs. Being spoken up to is like living on a roof. At the wide"
+    expect shown.contains(reaction) and shown_for(3, spoken_up_to).contains(reaction)
+  })
+}
