@@ -31,6 +31,7 @@ None.
   Anywhere else, including at a challenge, it's a slip.
 - A mark that `same` fills counts as typed, however it was got last time. No question is charged, the
   speaker may challenge it, and neither the accounts nor the comparison mention `same`.
+- A reaction is worded so that it's true however its listener has been spoken to that day.
 - It's the player who asks the awkward question. It costs the speaker's family 0 to 2 goodwill,
   depending on what it makes them admit. The listeners don't understand it, so it costs nothing with
   them.

@@ -122,6 +122,7 @@ These rules are about what the game decides. The words that it prints for them a
 - That an account says who made each remark before it calls anyone "he" or "she". A test reads it
   for every meaning and translation.
 - That hearsay warms the Dorviks, except in just the remarks that `help` warns of.
+- That no reaction forgets an earlier scene. A test only looks for words like "everyone" and "never".
 - That a slip or `help` changes nothing else in the game.
 - That every remark in the script can be reached. A test walks every branch.
 - The odds of each meaning and hint, and that a day's number keeps its meaning. The proofs take

@@ -27,7 +27,7 @@ const wedding_bill = Remark {
         memory: "She believed at the time that the captain owned a fleet.",
       },
       if_heard: Response {
-        reaction: "Pelo checks his wallet. People only speak up to him when they want money.",
+        reaction: "Pelo checks his wallet. People who speak up to him about money want some.",
         warmth: -1,
         memory: "The mother brought up the cost of the wedding, in the tones of a borrower.",
       },

@@ -27,7 +27,7 @@ const difficult_family = Remark {
         memory: "It did him good to be the younger one for once.",
       },
       if_heard: Response {
-        reaction: "Ioma sighs. Everyone speaks up to her. It's like living on a roof.",
+        reaction: "Ioma sighs. Being spoken up to is like living on a roof.",
         warmth: 0,
         memory: "At the doors the old uncle spoke of difficult families, very respectfully.",
       },
@@ -41,7 +41,7 @@ const difficult_family = Remark {
         memory: "He said it as one old ruin to another.",
       },
       if_heard: Response {
-        reaction: "Ioma laughs out loud. It is a long time since she had someone her own height.",
+        reaction: "Ioma laughs out loud. It is good to have someone her own height.",
         warmth: 1,
         memory: "At the doors the old uncle spoke of difficult families, as a friend would.",
       },
