@@ -83,9 +83,9 @@ These rules are about what the game decides. The words that it prints for them a
 **Challenges**
 - You're challenged just when your first translation of a sentence earns at least 2 more or 2 less
   than the meant marks would have. It happens at most once a sentence, and never to a faithful one.
-- The speaker has the demand for pleased listeners just when the reaction was too warm and the
-  sentence warmed them, and the one for offended listeners just when it was too cold and cooled them.
-  Otherwise they have the one for having expected worse or better, whichever is so.
+- The game picks a demand about pleased listeners just when the reaction was too warm and the
+  sentence warmed them, and one about offended listeners just when it was too cold and cooled them.
+  Otherwise it picks one about having expected worse or better, whichever is so.
 - A challenge is only answered as you typed, and a correction is always delivered. If you leave or
   the input fails there, the translation stands and the challenge costs nothing.
 - Each answer costs what the table above says. `persuade` is accepted just when the reaction was too
@@ -122,7 +122,8 @@ These rules are about what the game decides. The words that it prints for them a
 - That an account says who made each remark before it calls anyone "he" or "she". A test reads it
   for every meaning and translation.
 - That hearsay warms the Dorviks, except in just the remarks that `help` warns of.
-- That no reaction forgets an earlier scene. A test only looks for words like "everyone" and "never".
+- That a reaction is true however its listener was spoken to earlier. The test only looks for words
+  like "everyone" and "never".
 - That a slip or `help` changes nothing else in the game.
 - That every remark in the script can be reached. A test walks every branch.
 - The odds of each meaning and hint, and that a day's number keeps its meaning. The proofs take
