@@ -3,18 +3,14 @@ import random
 import server/scenarios { becomes_true, run_command, start_command }
 import ./challenge { Tenor }
 import ./demands
+import ./games {
+  MenuNumber, after_each, check_against_model, transcript, transcript_of_bytes, typed_for,
+  with_game,
+}
 import ./model
 import ./players { Player }
 import ./script
 import ./story { Person }
-
-fn with_game(scene: fn()) { scenarios.run(main, autostart: false, scene) }
-
-fn transcript(number: DayNumber, input: [u8]) -> Text {
-  outcome = run_command("--day {number}", input: input)
-  expect outcome.exit_code == 0 and outcome.stderr == ""
-  outcome.stdout
-}
 
 test "the game shows its prompt, waits, and answers each line" with scenarios {
   with_game(() => {
@@ -31,9 +27,9 @@ test "a slip only brings the prompt back" with scenarios {
   with_game(() => {
     complaint =
       "That isn't one of the choices. Everyone waits.\nType seen, heard, ask, help or quit.\n"
-    clumsy = transcript(1, concat(["\nup\n4\n", [0xff, 0x1b], "\nseen\r\n"]))
+    clumsy = transcript_of_bytes(1, concat(["\nup\n4\n", [0xff, 0x1b], "\nseen\r\n"]))
     expect clumsy.count(complaint) == 4
-    expect clumsy.replace(complaint, "") == transcript(1, "seen\n")
+    expect clumsy.replace(complaint, "") == transcript_of_bytes(1, "seen\n")
   })
 }
 
@@ -44,20 +40,28 @@ test "a line of over 4,096 bytes is one slip, even if it ends with a choice" wit
   with_game(() => {
     long_line = "seen{ending}".pad_start(size)
     meant = if size <= 4096 { "seen\n" } else { "pardon\n" }
-    expect transcript(1, "{long_line}heard\nbluff\nup\n")
-      == transcript(1, "{meant}heard\nbluff\nup\n")
+    expect transcript_of_bytes(1, "{long_line}heard\nbluff\nup\n")
+      == transcript_of_bytes(1, "{meant}heard\nbluff\nup\n")
+  })
+}
+
+test "the last line needs no ending" with scenarios {
+  with_game(() => {
+    expect transcript_of_bytes(7, "heard\nup\nnarrow\nsame")
+      == transcript(7, "heard up narrow same")
   })
 }
 
 test "the input may end in the middle of a long line" with scenarios {
   with_game(() => {
-    expect transcript(1, "seen\n" + "x".repeat(10_000)) == transcript(1, "seen\nx\n")
+    expect transcript_of_bytes(1, "seen\n" + "x".repeat(10_000))
+      == transcript_of_bytes(1, "seen\nx\n")
   })
 }
 
 test "help repeats the rules and the gap" with scenarios {
   with_game(() => {
-    shown = transcript(1, "help\n")
+    shown = transcript(1, "help")
     expect shown.count("Keldic can't state a fact") == 2
     expect shown.count("Keldic must say whether it was seen or heard.") == 2
   })
@@ -65,7 +69,7 @@ test "help repeats the rules and the gap" with scenarios {
 
 test "help explains same, and offers it again" with scenarios {
   with_game(() => {
-    shown = transcript(7, "heard\nup\nnarrow\nhelp\n")
+    shown = transcript(7, "heard up narrow help")
     expect shown.count("type same to reuse the marks of your last translation") == 2
     expect shown.count("as last time: up, narrow\n") == 2
   })
@@ -73,7 +77,7 @@ test "help explains same, and offers it again" with scenarios {
 
 test "help repeats the rules and the challenge" with scenarios {
   with_game(() => {
-    shown = transcript(1, "seen\nhelp\n")
+    shown = transcript(1, "seen help")
     expect shown.count("Speakers watch their listeners") == 2
     expect shown.count("Goodwill so far: Dorviks -1, Amalus 0.") == 2
   })
@@ -81,8 +85,8 @@ test "help repeats the rules and the challenge" with scenarios {
 
 test "a half-filled translation is never delivered" with scenarios {
   with_game(() => {
-    expect not transcript(1, "heard\nup\nquit\nwide\n").contains("You tell Ioma")
-    expect transcript(1, "heard\nup\nwide\n").contains("Sai tamei taloa ailo ine.")
+    expect not transcript(1, "heard up quit wide").contains("You tell Ioma")
+    expect transcript(1, "heard up wide").contains("Sai tamei taloa ailo ine.")
   })
 }
 
@@ -92,7 +96,7 @@ test "a day's number is a positive integer" with scenarios {
       expect run_command("--day {bad}").exit_code == 2
     }
 
-    expect transcript(Int.max_value(), "ask\n").contains("day 9223372036854775807")
+    expect transcript(Int.max_value(), "ask").contains("day 9223372036854775807")
   })
 }
 
@@ -142,8 +146,8 @@ fn printed_amounts(printed: Str, label: Str, family: Str) -> List<Int> {
   })
 }
 
-fn check_comparison(number: DayNumber, input: Str) {
-  shown = transcript(number, input)
+fn check_comparison(number: DayNumber, words: Str) {
+  shown = transcript(number, words)
   (played, some(rest)) = shown.cut_text("== What was added and lost") else panic("no comparison")
   expect printed_comparison(rest) == expected_comparison(played)
   expect shown.lines().all(line => line.size <= 78)
@@ -153,31 +157,29 @@ fn check_comparison(number: DayNumber, input: Str) {
   }
 }
 
-type MenuNumber = Int where 1 <= it <= 4
-
 test "the comparison lists just the differences that could be heard" (
   number: DayNumber,
   choices: List<MenuNumber>,
 ) with scenarios {
-  typed = choices.map(choice => "{choice}\n").join("")
+  typed = choices.map(choice => "{choice} ").join("")
   with_game(() => {
     check_comparison(number, typed)
-    check_comparison(number, typed.repeat(20) + "1\n".repeat(30))  // This one reaches the end.
+    check_comparison(number, typed.repeat(20) + "1 ".repeat(30))  // This one reaches the end.
   })
 }
 
 test "the comparison says where each addition came from" with scenarios {
   with_game(() => {
-    expect transcript(1, "heard\n").contains("only heard from others (-isk), as Ioma meant\n")
-    expect transcript(1, "seen\n").contains("seen first-hand (-ak), but Ioma meant \"heard\"\n")
-    expect transcript(1, "ask\n").contains("(-isk), which you asked Ioma for\n")
+    expect transcript(1, "heard").contains("only heard from others (-isk), as Ioma meant\n")
+    expect transcript(1, "seen").contains("seen first-hand (-ak), but Ioma meant \"heard\"\n")
+    expect transcript(1, "ask").contains("(-isk), which you asked Ioma for\n")
   })
 }
 
 test "wherever the player leaves, both accounts are printed" with scenarios {
-  input = "ask\n".repeat(each(0..20)) + each("", "quit\n")
+  words = "ask ".repeat(each(0..20)) + each("", "quit")
   with_game(() => {
-    shown = transcript(1, input)
+    shown = transcript(1, words)
     expect shown.count("== The day, as the Dorviks tell it") == 1
     expect shown.count("== The day, as the Amalus tell it") == 1
   })
@@ -195,30 +197,19 @@ fn deliveries(shown: Str) -> List<Text> {
 }
 
 test "the same choices print the same reactions on any day" (number: DayNumber) with scenarios {
-  input = each("1\nbluff\n", "2\nbluff\n").repeat(20)  // At a gap, "bluff" is only a slip.
+  words = each("1 bluff ", "2 bluff ").repeat(20)  // At a gap, "bluff" is only a slip.
   with_game(() => {
-    shown = deliveries(transcript(number, input))
+    shown = deliveries(transcript(number, words))
     expect shown.size == 12
-    expect shown == deliveries(transcript(1, input))
+    expect shown == deliveries(transcript(1, words))
   })
 }
 
 test "the totals count what the comparison lists" with scenarios {
   with_game(() => {
-    expect transcript(1, "seen\nbluff\nask\nask\nask\n")
+    expect transcript(1, "seen bluff ask ask ask")
       .contains("Lost: 3. Added: 4. Added but never meant: 1.\n")
   })
-}
-
-// Plays the lines through main and through the model, and returns the paragraphs that both showed.
-fn check_against_model(number: DayNumber, typed: [Text]) -> List<Text> {
-  whole = model.paragraphs(transcript(number, typed.map(line => "{line}\n").join("")))
-  start = whole.find("1 of 6: The barrier") else panic("no first scene")
-  shown = whole[start..]
-  expected = model.expected(number, typed, rules: whole[start - 4..start])
-  for at, paragraph in expected { expect shown.get(at) == paragraph }
-  expect shown.size == expected.size
-  expected
 }
 
 type Key =
@@ -246,11 +237,11 @@ test "any game goes as the model says" (
   words: List<Text> = keys.map(key => key.name)
   numbers = choices.map(choice => "{choice}")
   with_game(() => {
-    _ = check_against_model(number, words)
+    _ = check_against_model(number, words.join(" "))
 
     // This one reaches the end.
     round = words.filter(word => word != "quit") + numbers + ["ask", "bluff"]
-    _ = check_against_model(number, List.filled_by(20, _ => round).flat_map(lines => lines))
+    _ = check_against_model(number, "{round.join(" ")} ".repeat(20))
   })
 }
 
@@ -274,7 +265,7 @@ test "every hint, answer, reaction, demand and memory is shown just where the mo
     var rng = random.new(1)
     for number in 1..=100 {
       typed = List.filled_by(80, _ => if rng.below(2) == 0 { "ask" } else { "{1 + rng.below(3)}" })
-      shown = check_against_model(number, typed).join(" ")
+      shown = check_against_model(number, typed.join(" "))
       unseen.retain(text => not shown.contains(text))
     }
   })
@@ -282,27 +273,12 @@ test "every hint, answer, reaction, demand and memory is shown just where the mo
   expect unseen.keys() == []
 }
 
-// The lines that a player would type to get that far.
-fn typed_for(today: Day) -> List<Text> {
-  var typed = List<Text>()
-  for exchange in today.exchanges {
-    for mark in exchange.first.marks {
-      at = mark.distinction.marks().find(mark) else panic("not in the menu")
-      typed.push(if exchange.asked.has(mark.distinction) { "ask" } else { "{at + 1}" })
-    }
-
-    if exchange.answer is some(answer) { typed.push(answer.name) }
-  }
-
-  typed
-}
-
 test "each of the nine endings is given just when the model gives it" with scenarios {
   var endings = Set<Text>()
   with_game(() => {
     for number in 1..=100 {
       for player in Player.all {
-        shown = check_against_model(number, typed_for(player.play(number)))
+        shown = check_against_model(number, typed_for(player.play(number))).lines()
         at = shown.find("The way home") else panic("no closing")
         endings.add(shown[at + 1])
       }
@@ -313,8 +289,7 @@ test "each of the nine endings is given just when the model gives it" with scena
 }
 
 test "wherever the player leaves, the closing is the model's" with scenarios {
-  var typed = List<Text>.filled(each(0..30), each("ask", "1"))
-  if each(false, true) { typed.append(["quit", "1"]) }
+  typed = each("ask ", "1 ").repeat(each(0..30)) + each("", "quit 1")
   with_game(() => { _ = check_against_model(3, typed) })
 }
 
@@ -323,7 +298,7 @@ const first_scene_of_day_7: [u8] = embed "golden/day7.txt"
 
 test "a short game is printed exactly as it was recorded" with scenarios {
   with_game(() => {
-    expect transcript(7, "seen\nbluff\nask\n") == first_scene_of_day_7.utf8()
+    expect transcript(7, "seen bluff ask") == first_scene_of_day_7.utf8()
   })
 }
 
@@ -334,19 +309,9 @@ test "games with no --day don't all get the same one" with scenarios {
   })
 }
 
-// Types each word on its own line, and returns what was shown without its layout.
-fn shown_for(number: DayNumber, words: Str) -> Text {
-  check_against_model(number, words.words().map(word => "{word}")).join("\n") + "\n"
-}
-
-// What follows each place where the label is shown, up to `end`.
-fn after_each(shown: Str, label: Str, end: Str = "\n") -> List<Text> {
-  shown.split_text(label).list()[1..].map(rest => "{rest.cut_text(end).0}")
-}
-
 test "a cold reaction can be corrected, and the listeners forget it" with scenarios {
   with_game(() => {
-    shown = transcript(7, "seen\npersuade\n3\ncorrect\nquit\n")
+    shown = transcript(7, "seen persuade 3 correct quit")
     expect shown.contains("(The reaction was too cold: -1, where Ioma expected +1.)")
     expect shown.contains(`You said "seen", but Ioma meant "heard".`)
     expect after_each(shown, "Goodwill so far: ") == ["Dorviks -1, Amalus 0."]
@@ -371,7 +336,7 @@ test "a cold reaction can be corrected, and the listeners forget it" with scenar
 test "a translation stands if the day ends at its challenge" with scenarios {
   words = each("seen", "seen quit")
   with_game(() => {
-    shown = shown_for(7, words)
+    shown = check_against_model(7, words)
     expect after_each(shown, "The day, as the ") == ["Dorviks tell it", "Amalus tell it"]
     expect shown.contains(`(-ak), but Ioma meant "heard" Effect: Dorviks -1, Amalus 0 (unanswered)`)
     expect shown.contains("never meant: 1.")
@@ -380,7 +345,7 @@ test "a translation stands if the day ends at its challenge" with scenarios {
 
 test "nobody challenges a small difference, or two that cancel out" with scenarios {
   with_game(() => {
-    shown = shown_for(7, "heard up narrow down wide quit")
+    shown = check_against_model(7, "heard up narrow down wide quit")
     expect not shown.contains("The reaction was too")
     expect shown.contains("never meant: 3. Goodwill: Dorviks +1, Amalus -1.")
   })
@@ -388,7 +353,7 @@ test "nobody challenges a small difference, or two that cancel out" with scenari
 
 test "a question still costs what it did after a correction" with scenarios {
   with_game(() => {
-    shown = shown_for(7, "heard ask wide correct quit")
+    shown = check_against_model(7, "heard ask wide correct quit")
     expect shown.contains("(The reaction was too warm: +1, where Hedda expected -1.)")
     expect after_each(shown, "Goodwill so far: ", ".") == ["Dorviks 0, Amalus +1"]
     expect shown.contains("First: Ho tamei taloa ailo ine. Became: Ho tamei mimo ailo ine.")
@@ -400,7 +365,7 @@ test "a question still costs what it did after a correction" with scenarios {
 
 test "each family can be persuaded once" with scenarios {
   with_game(() => {
-    shown = shown_for(7, "heard up wide persuade level wide persuade 2 heard 3 quit")
+    shown = check_against_model(7, "heard up wide persuade level wide persuade 2 heard 3 quit")
     expect shown.contains(`(sai), which Hedda agreed to, having meant "level"`)
     expect shown.contains(`(taloa), which Hedda agreed to, having meant "narrow"`)
     expect shown.count("That isn't one of the choices.") == 1
@@ -419,7 +384,7 @@ test "bluffs get dearer, until flattery ends in a feud" with scenarios {
   words = "heard up wide bluff level wide bluff heard bluff seen down bluff level narrow bluff "
     + "heard heard level level wide bluff"
   with_game(() => {
-    shown = shown_for(7, words)
+    shown = check_against_model(7, words)
     expect after_each(shown, "let it stand (costs the ", ")")
       == ["Dorviks 1", "Dorviks 2", "Amalus 1", "Dorviks 3", "Dorviks 4", "Dorviks 5"]
     expect shown.contains("never meant: 10. Goodwill: Dorviks -9, Amalus +13.")
@@ -431,7 +396,7 @@ test "adopted marks don't count against the ending" with scenarios {
   words = "heard up wide up wide persuade heard heard down up wide seen persuade "
     + "seen up narrow up wide"
   with_game(() => {
-    shown = shown_for(3, words)
+    shown = check_against_model(3, words)
     expect after_each(shown, "You own up. ", " ") == ["Bram", "Pelo"]
     effects = after_each(shown, "Effect: ")
     expect effects[2].ends_with("(persuaded)") and effects[7].ends_with("(persuaded)")
@@ -444,7 +409,7 @@ test "adopted marks don't count against the ending" with scenarios {
 test "nobody challenges a faithful day" with scenarios {
   words = "heard level narrow up narrow heard seen level level wide seen heard up down narrow"
   with_game(() => {
-    shown = shown_for(7, words)
+    shown = check_against_model(7, words)
     expect not shown.contains("The reaction was too") and not shown.contains("interpreter")
     effects = after_each(shown, "Effect: ")
     expect effects.size == 12 and effects[11] == "Dorviks 0, Amalus 0"
@@ -455,7 +420,7 @@ test "nobody challenges a faithful day" with scenarios {
 
 test "same delivers a remark with the last marks, and no more prompts" with scenarios {
   with_game(() => {
-    expect transcript(7, "heard\nup\nnarrow\nsame\nquit\n").contains("""
+    expect transcript(7, "heard up narrow same quit").contains("""
         4 ask     ask Bram, and risk an awkward moment
           same    as last time: up, narrow
       Type up, level, down, ask, same, help or quit.
@@ -463,7 +428,7 @@ test "same delivers a remark with the last marks, and no more prompts" with scen
       You tell Pelo, in Oluan:
           "Sai amoi mimo pahu ine."
       """)
-    shown = shown_for(7, "heard up narrow same quit")
+    shown = check_against_model(7, "heard up narrow same quit")
     expect shown.contains("(sai), as Bram meant")
     expect shown.contains("(mimo), as Bram meant Effect: Dorviks 0, Amalus -1\n")
     expect shown.contains("Goodwill: Dorviks +1, Amalus -1.")
@@ -472,7 +437,7 @@ test "same delivers a remark with the last marks, and no more prompts" with scen
 
 test "same is a slip until something has been translated into that language" with scenarios {
   with_game(() => {
-    shown = shown_for(7, "same heard same level narrow quit")
+    shown = check_against_model(7, "same heard same level narrow quit")
     expect shown.count("That isn't one of the choices.") == 2
     expect not shown.cut_text("2 of 6").0.contains("same")
     expect shown.count("You tell ") == 2
@@ -482,7 +447,7 @@ test "same is a slip until something has been translated into that language" wit
 
 test "same is a slip at a second gap, and goes by the listener's language" with scenarios {
   with_game(() => {
-    shown = shown_for(7, "heard up narrow up same narrow same quit")
+    shown = check_against_model(7, "heard up narrow up same narrow same quit")
     expect after_each(shown, "Everyone waits. ") == ["Type wide, narrow, ask, help or quit."]
     expect shown.contains("as last time: heard Type seen, heard, ask, same, help or quit.")
     expect shown.contains(`You tell Bram, in Keldic: "Durn berrik tek skrin dunt-isk."`)
@@ -499,7 +464,7 @@ const level_trunk = "Said: Vesk tek skrin drag-ak. Became: Ho amoi mimo pahu ine
 
 test "same reuses answers without asking again" with scenarios {
   with_game(() => {
-    shown = shown_for(7, "heard ask ask same quit")
+    shown = check_against_model(7, "heard ask ask same quit")
     expect after_each(shown, "You ask ", " ") == ["Hedda", "Hedda"]
     expect shown.contains(level_trunk)
     expect shown.contains("Goodwill: Dorviks -1, Amalus -1.")
@@ -508,7 +473,7 @@ test "same reuses answers without asking again" with scenarios {
 
 test "same takes the corrected marks, as the player's own" with scenarios {
   with_game(() => {
-    shown = shown_for(7, "heard up wide correct same quit")
+    shown = check_against_model(7, "heard up wide correct same quit")
     expect after_each(shown, "as last time: ", " Type")[0] == "level, narrow"
     expect shown.contains(level_trunk)
     expect shown.contains("Goodwill: Dorviks 0, Amalus -1.")
@@ -517,9 +482,9 @@ test "same takes the corrected marks, as the player's own" with scenarios {
 
 test "same can be challenged, and is a slip at the challenge" with scenarios {
   with_game(() => {
-    typed = "heard\nup\nwide\nbluff\nSAME\nsame\nbluff\nquit\n"
+    typed = "heard up wide bluff SAME same bluff quit"
     expect transcript(7, typed) == transcript(7, typed.lower_ascii())
-    shown = shown_for(7, typed.lower_ascii())
+    shown = check_against_model(7, typed.lower_ascii())
     expect shown.contains("Became: Sai amoi taloa pahu ine.")
     expect shown.contains("(The reaction was too warm: +1, where Bram expected -1.)")
     expect after_each(shown, "Everyone waits. ") == ["Type correct, bluff, persuade, help or quit."]
@@ -535,8 +500,8 @@ test "a whole day closes as if each same had been typed out" with scenarios {
   long = "heard up wide up wide persuade heard heard down up wide seen persuade "
     + "seen up narrow up wide"
   with_game(() => {
-    shown = transcript(3, short.replace(" ", "\n") + "\n")
-    expect closing_of(shown) == closing_of(transcript(3, long.replace(" ", "\n") + "\n"))
+    shown = transcript(3, short)
+    expect closing_of(shown) == closing_of(transcript(3, long))
     expect shown.contains("Goodwill: Dorviks +3, Amalus +3.")
     expect shown.contains("They meant every word.")
   })
@@ -544,7 +509,8 @@ test "a whole day closes as if each same had been typed out" with scenarios {
 
 test "same leaves out a spare \"we\", and prompts for a missing one" with scenarios {
   with_game(() => {
-    shown = shown_for(7, "heard level narrow up narrow heard seen same bluff same same narrow")
+    shown =
+      check_against_model(7, "heard level narrow up narrow heard seen same bluff same same narrow")
     expect after_each(shown, "as last time: ", " Type")[3..5] == ["up", "up"]
     expect shown.contains("Became: Sai aile nao mamu.")
     expect shown.contains("Everyone waits. Type wide, narrow, ask, help or quit.")
@@ -556,7 +522,7 @@ test "same leaves out a spare \"we\", and prompts for a missing one" with scenar
 fn typed_out(typed: [Text], shown: Str) -> List<Text> {
   var lines = List<Text>(), offer = "", at = 0
   for row in shown.lines() {
-    if row.cut_text("as last time: ").1 is some(words) { offer = words.replace(", ", "\n") }
+    if row.cut_text("as last time: ").1 is some(words) { offer = words.replace(",", "") }
     if row.ends_with(", help or quit.") and typed.get(at) is some(line) {
       lines.push(if line == "same" and row.contains("same") { offer } else { line })
       at += 1
@@ -576,9 +542,9 @@ test "same plays just as typing the menu's marks does" (number: DayNumber) with 
   var rng = random.new(number)
   typed = List.filled_by(80, _ => if rng.below(3) == 0 { "same" } else { "{1 + rng.below(4)}" })
   with_game(() => {
-    _ = check_against_model(number, typed)
-    short = transcript(number, typed.join("\n"))
-    long = transcript(number, typed_out(typed, short).join("\n"))
+    _ = check_against_model(number, typed.join(" "))
+    short = transcript(number, typed.join(" "))
+    long = transcript(number, typed_out(typed, short).join(" "))
     expect without_gap_menus(short) == without_gap_menus(long)
   })
 }
@@ -596,7 +562,7 @@ const hedda_expected_better =
 
 test "a speaker who expected worse doesn't speak of pleasing listeners who cooled" with scenarios {
   with_game(() => {
-    hedda = shown_for(8, "heard down wide")
+    hedda = check_against_model(8, "heard down wide")
     check_demand(
       hedda,
       "Amalus cool a little",
@@ -606,7 +572,7 @@ test "a speaker who expected worse doesn't speak of pleasing listeners who coole
     expect hedda.contains("Type correct, bluff, persuade, help or quit.")
     expect hedda.contains("Goodwill: Dorviks +1, Amalus -1.")
 
-    bram = shown_for(11, "seen down down wide")
+    bram = check_against_model(11, "seen down down wide")
     check_demand(
       bram,
       "Amalus cool a little",
@@ -621,7 +587,7 @@ test "a speaker who expected worse doesn't speak of pleasing listeners who coole
 test "a speaker who expected better doesn't speak of offending listeners who warmed"
     with scenarios {
   with_game(() => {
-    shown = shown_for(8, "heard down narrow up narrow heard seen down up narrow")
+    shown = check_against_model(8, "heard down narrow up narrow heard seen down up narrow")
     check_demand(
       shown,
       "Amalus warm a little",
@@ -635,13 +601,13 @@ test "a speaker who expected better doesn't speak of offending listeners who war
 test "listeners who weren't moved are called neither pleased nor offended" with scenarios {
   with_game(() => {
     check_demand(
-      shown_for(2, "seen level"),
+      check_against_model(2, "seen level"),
       "Amalus take it in their stride",
       hedda_expected_worse,
       "too warm: 0, where Hedda expected -2",
     )
     check_demand(
-      shown_for(3, "heard up narrow"),
+      check_against_model(3, "heard up narrow"),
       "Amalus take it in their stride",
       hedda_expected_better,
       "too cold: 0, where Hedda expected +2",
@@ -652,13 +618,13 @@ test "listeners who weren't moved are called neither pleased nor offended" with 
 test "a speaker says so when the listeners really were pleased or offended" with scenarios {
   with_game(() => {
     check_demand(
-      shown_for(2, "seen up"),
+      check_against_model(2, "seen up"),
       "Amalus are delighted",
       `"I never please people that much," says Hedda. "Read back the record."`,
       "too warm: +2, where Hedda expected -2",
     )
     check_demand(
-      shown_for(7, "seen"),
+      check_against_model(7, "seen"),
       "Dorviks cool a little",
       `Ioma raps your ankle. "I did not order that face. What did you say?"`,
       "too cold: -1, where Ioma expected +1",
@@ -672,7 +638,7 @@ test "in all 136 ways to be challenged, the demand suits the mood that's printed
   with_game(() => {
     for today in players.every_delivery() {
       open = today.open_challenge() else continue
-      shown = check_against_model(today.number, typed_for(today))
+      shown = check_against_model(today.number, typed_for(today)).lines()
       at = shown.find_last_where(paragraph => paragraph.contains("(The reaction was too"))
         else panic("no challenge")
       reaction = shown[at - 1]
@@ -696,7 +662,7 @@ test "in all 136 ways to be challenged, the demand suits the mood that's printed
 test "after a challenge, an account says that it was the father who replied" with scenarios {
   words = "heard level narrow up narrow heard seen level level wide seen seen bluff ask ask"
   with_game(() => {
-    shown = shown_for(7, words)
+    shown = check_against_model(7, words)
     expect shown.contains(
       "Ioma challenged the interpreter, who denied everything rather quickly. "
         + "The father brought her his grief at losing a child, as a son would."
@@ -707,7 +673,7 @@ test "after a challenge, an account says that it was the father who replied" wit
 
 test "after a question, an account says that it was the captain who replied" with scenarios {
   with_game(() => {
-    shown = shown_for(4, "ask level down wide ask seen up ask ask ask")
+    shown = check_against_model(4, "ask level down wide ask seen up ask ask ask")
     expect shown.contains(
       "The interpreter asked Hedda who outranks whom, and we wished that the floor would open. "
         + "Three hundred cousins are coming. The captain has seen them."
@@ -721,7 +687,7 @@ const day_3_to_the_ferry = "help heard up wide up narrow seen heard down up wide
 test "the start and help both warn of hearsay like the ferry's, which still costs 1"
     with scenarios {
   with_game(() => {
-    shown = shown_for(3, day_3_to_the_ferry)
+    shown = check_against_model(3, day_3_to_the_ferry)
     warning = "what the speaker ought to know at first hand. Then they scorn it."
     expect shown.count(warning) == 1
     expect model.paragraphs(transcript(3, "")).any(paragraph => paragraph.contains(warning))
@@ -736,7 +702,7 @@ const warning_about_endings = "not every ending can be reached on every day"
 test "the start and help both say that a day may not allow every ending" with scenarios {
   with_game(() => {
     expect transcript(3, "").count(warning_about_endings) == 1
-    expect shown_for(3, day_3_to_the_ferry).count(warning_about_endings) == 1
+    expect check_against_model(3, day_3_to_the_ferry).count(warning_about_endings) == 1
   })
 }
 
@@ -744,7 +710,7 @@ test "on any day and at any prompt, the goal is never set without that warning" 
   number: DayNumber,
   choices: List<MenuNumber>,
 ) with scenarios {
-  typed = choices.map(choice => "{choice}\nhelp\n").join("")
+  typed = choices.map(choice => "{choice} help ").join("")
   with_game(() => {
     goals = model.paragraphs(transcript(number, typed))
       .filter(paragraph => paragraph.contains("bring the families together"))
@@ -758,13 +724,13 @@ test "Ioma takes Osk's speaking up the same way, however she was spoken to befor
     + "seen down narrow bluff up wide"
   spoken_up_to = "heard up wide up narrow seen heard down up wide heard seen up narrow up wide"
   with_game(() => {
-    shown = shown_for(3, spoken_down_to)
+    shown = check_against_model(3, spoken_down_to)
     expect not shown.contains("Everyone speaks up to her")
     expect after_each(shown, "Osk to Ioma: We are a difficult family.")[0]
       .contains("Effect: Dorviks 0, Amalus +2")
     expect shown.contains("Goodwill: Dorviks -4, Amalus -5.")
 
     reaction = "\nIoma sighs. Being spoken up to is like living on a roof. At the wide"
-    expect shown.contains(reaction) and shown_for(3, spoken_up_to).contains(reaction)
+    expect shown.contains(reaction) and check_against_model(3, spoken_up_to).contains(reaction)
   })
 }
