@@ -1,12 +1,12 @@
 import ./players
+import ./steps { deliver, next_turn }
 import ./story { Person }
-import ./turn { Answer, Turn }
+import ./turn { Answer }
 
 // On day 1, Ioma has only heard about the soup.
 test "a mistranslation leaves the families with different stories" {
-  var today = Day(1), turn = Turn(1, script.first_line())
-  turn.supply(:seen)
-  today.record(turn.finish())
+  var today = Day(1)
+  deliver(edit today, [:seen])
   expect paragraphs(today, :dorvik)
     == ["Their grandmother has watched Runa cook, which is more than we ever have."]
   expect paragraphs(today, :amalu) == [
@@ -17,8 +17,8 @@ test "a mistranslation leaves the families with different stories" {
 }
 
 test "only the family that minded a question remembers it" {
-  number = each(1..=10)
-  var today = Day(number), turn = Turn(number, script.first_line())
+  var today = Day(each(1..=10))
+  var turn = next_turn(today)
   intent = turn.ask(:evidence)
   today.record(turn.finish())
   expect paragraphs(today, :amalu)[0].contains("The interpreter asked Ioma")
@@ -28,13 +28,9 @@ test "only the family that minded a question remembers it" {
 
 test "only the speaker's family tells of a challenge, and differently for each answer or none" {
   // On day 7, Hedda's "we" is narrow, and the wide one goes down too well.
-  var challenged = Day(7), opening = Turn(7, script.first_line())
-  opening.supply(:heard)
-  challenged.record(opening.finish())
-  var reply = Turn(7, challenged.next_line() else panic("no reply"))
-  reply.supply(:level)
-  reply.supply(:inclusive)
-  challenged.record(reply.finish())
+  var challenged = Day(7)
+  deliver(edit challenged, [:heard])
+  deliver(edit challenged, [:level, :inclusive])
 
   var told = Set.of([paragraphs(challenged, :dorvik)])
   for answer in Answer.all {

@@ -1,4 +1,5 @@
 import ./players { Player }
+import ./steps { deliver, next_turn }
 
 fn as_listeners(today: Day) -> List<(Line, Int, List<Text>)> {
   today.exchanges.map(exchange => {
@@ -53,9 +54,7 @@ test "a correction leaves the listeners as if it had been said at first" (number
   corrected = each(Player.flatterer, Player.wrecker).play(number, :correct)
   var direct = Day(number)
   for exchange in corrected.exchanges {
-    var turn = Turn(number, direct.next_line() else panic("the day ended early"))
-    for mark in exchange.heard.marks { turn.supply(mark) }
-    direct.record(turn.finish())
+    deliver(edit direct, exchange.heard.marks)
     expect direct.open_challenge() is none
   }
 
@@ -85,51 +84,41 @@ test "nobody is persuaded to be liked less" (number: DayNumber) {
   expect costs_of(Player.wrecker.play(number, :persuade), :persuade, each(Family.all)) == []
 }
 
-fn Day.next_turn(self) -> Turn {
-  Turn(@number, @next_line() else panic("the day ended early"))
-}
-
-fn Day.deliver(edit self, marks: [Mark]) {
-  var turn = @next_turn()
-  for mark in marks { turn.supply(mark) }
-  @record(turn.finish())
-}
-
 test "marks can be reused at a first gap, from the last translation into that language" {
   var today = Day(7)
-  expect today.reusable_marks(today.next_turn()) is none
-  today.deliver([:heard])
-  expect today.reusable_marks(today.next_turn()) is none
-  today.deliver([:up, :exclusive])
+  expect today.reusable_marks(next_turn(today)) is none
+  deliver(edit today, [:heard])
+  expect today.reusable_marks(next_turn(today)) is none
+  deliver(edit today, [:up, :exclusive])
 
-  var turn = today.next_turn()
+  var turn = next_turn(today)
   expect today.reusable_marks(turn) is some([:up, :exclusive])
   turn.supply(:up)
   expect today.reusable_marks(turn) is none
 
-  today.deliver([:up, :exclusive])
-  expect today.reusable_marks(today.next_turn()) is some([:heard])
+  deliver(edit today, [:up, :exclusive])
+  expect today.reusable_marks(next_turn(today)) is some([:heard])
 }
 
 test "it's the corrected marks that can be reused" {
   var today = Day(7)
-  today.deliver([:heard])
-  today.deliver([:up, :inclusive])
+  deliver(edit today, [:heard])
+  deliver(edit today, [:up, :inclusive])
   _ = today.answer(:correct)
-  expect today.reusable_marks(today.next_turn()) is some([:level, :exclusive])
+  expect today.reusable_marks(next_turn(today)) is some([:level, :exclusive])
 }
 
 test "a \"we\" is only reused if both sentences have one" {
   var today = Day(7)
-  today.deliver([:heard])
-  today.deliver([:level, :exclusive])
-  today.deliver([:up, :exclusive])
-  today.deliver([:heard])
-  today.deliver([:seen])
+  deliver(edit today, [:heard])
+  deliver(edit today, [:level, :exclusive])
+  deliver(edit today, [:up, :exclusive])
+  deliver(edit today, [:heard])
+  deliver(edit today, [:seen])
   expect today.next_line()?.gist == :owed_cake
-  expect today.reusable_marks(today.next_turn()) is some([:up])
+  expect today.reusable_marks(next_turn(today)) is some([:up])
 
-  today.deliver([:level])
+  deliver(edit today, [:level])
   expect today.next_line()?.gist == :wedding_bill
-  expect today.reusable_marks(today.next_turn()) is some([:level])
+  expect today.reusable_marks(next_turn(today)) is some([:level])
 }

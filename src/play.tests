@@ -2,14 +2,25 @@ import system { FakeDisk }
 import tasks
 import ./phrasebook { Gist }
 
-// Gives the program what was typed, and then fails.
-shared type BrokenKeyboard { typed: List<u8> }
+// Gives the program `repeats` x's, which it never holds itself, and then what was typed. After
+// that the input ends, or fails if the keyboard is broken.
+shared type FakeKeyboard { repeats: Size = 0, typed: List<u8>, is_broken: Bool = false }
 
-BrokenKeyboard is Stdin {
+FakeKeyboard is Stdin {
   fn read(edit self, _max_bytes: Int) -> Stdin.read { :failed(:other) }
 
   fn read_into(edit self, edit into: [u8]) -> Stdin.read_into {
-    if @typed.is_empty() { return :failed(:other) }
+    if @repeats > 0 {
+      count = min(@repeats, into.size)
+      into[..count].fill('x')
+      @repeats -= count
+      return :ok(count)
+    }
+
+    if @typed.is_empty() {
+      return if @is_broken { :failed(:other) } else { :closed }
+    }
+
     into[0] = @typed.remove(0)
     :ok(1)
   }
@@ -22,14 +33,14 @@ BrokenKeyboard is Stdin {
 with Fs, Disk, FileInfo, FileControl = FakeDisk.new()
 
 test "what was delivered before the input failed is kept"
-    with Stdin = BrokenKeyboard { typed: copy "heard\nup\n".bytes } {
+    with Stdin = FakeKeyboard { typed: copy "heard\nup\n".bytes, is_broken: true } {
   var today = Day(1), input = io.stdin()
   expect run(edit today, edit input) fails io.Error { .. }
   expect today.exchanges.map(exchange => exchange.heard.marks) == [[:heard]]
 }
 
 test "a translation stands if the input fails at its challenge"
-    with Stdin = BrokenKeyboard { typed: copy "seen\n".bytes } {
+    with Stdin = FakeKeyboard { typed: copy "seen\n".bytes, is_broken: true } {
   var today = Day(7), input = io.stdin()
   expect run(edit today, edit input) fails io.Error { .. }
   expect today.open_challenge() is not none
@@ -37,32 +48,8 @@ test "a translation stands if the input fails at its challenge"
   expect (today.goodwill(:dorvik), today.goodwill(:amalu)) == (-1, 0)
 }
 
-// Gives the program `repeats` x's, which it never holds itself, and then what was typed.
-shared type StuckKeyboard { repeats: Size, typed: List<u8> }
-
-StuckKeyboard is Stdin {
-  fn read(edit self, _max_bytes: Int) -> Stdin.read { :failed(:other) }
-
-  fn read_into(edit self, edit into: [u8]) -> Stdin.read_into {
-    if @repeats > 0 {
-      count = min(@repeats, into.size)
-      into[..count].fill('x')
-      @repeats -= count
-      return :ok(count)
-    }
-
-    if @typed.is_empty() { return :closed }
-    into[0] = @typed.remove(0)
-    :ok(1)
-  }
-
-  fn open_file(self) -> Stdin.open_file { :stream }
-
-  fn stat_file(self) -> Stdin.stat_file { :stream }
-}
-
 test "a line that's too long for memory is only a slip"
-    with Stdin = StuckKeyboard { repeats: 64 << 20, typed: copy "\nheard\n".bytes } {
+    with Stdin = FakeKeyboard { repeats: 64 << 20, typed: copy "\nheard\n".bytes } {
   delivered = tasks.isolated(limits: tasks.Limits { memory: 4 << 20 }, () => {
     var today = Day(1), input = io.stdin()
     run(edit today, edit input)

@@ -2,8 +2,9 @@
 import ./day { Day }
 import ./grammar { Distinction, Mark, Sentence }
 import ./secret { DayNumber, Secret }
+import ./steps { deliver, translations }
 import ./story { Line }
-import ./turn { Answer, Exchange, Turn }
+import ./turn { Answer, Turn }
 
 // A mind reader supplies what was meant, a flatterer what pleases most, and a wrecker what pleases
 // least. A pedant asks every time, and a dozer takes the first choice. A matchmaker is faithful,
@@ -43,16 +44,6 @@ pub fn Player.play(self, number: DayNumber, answer: Answer = :bluff) -> Day {
   today
 }
 
-// Each way to fill the turn's gaps without asking.
-fn translations(turn: Turn) -> List<Exchange> {
-  gap = turn.draft.next_gap() else return [turn.finish()]
-  gap.marks().flat_map(mark => {
-    var filled = copy turn
-    filled.supply(mark)
-    translations(filled)
-  })
-}
-
 // For each line, each meaning of it and each translation, a day that has just delivered that. The
 // first 50 days have every meaning between them.
 pub fn every_delivery() -> List<Day> {
@@ -63,10 +54,11 @@ pub fn every_delivery() -> List<Day> {
       line = before.next_line() else continue
       if visited.has(line) { continue }
       visited.add(line)
-      for exchange in translations(Turn(number, line)) {
+      for translation in translations(line) {
         var today = copy before
-        today.record(exchange)
-        found[(line, exchange.faithful(), exchange.heard)] = today
+        deliver(edit today, translation.marks)
+        meant = today.exchanges[before.exchanges.size].faithful()
+        found[(line, meant, translation)] = today
         if today.open_challenge() is not none { _ = today.answer(:bluff) }
         waiting.push(today)
       }

@@ -1,22 +1,11 @@
-import ./grammar { Draft }
+import ./steps { translations }
 import ./story { Person }
-
-fn translations(draft: Draft) -> List<Sentence> {
-  gap = draft.next_gap() else return [draft.finish()]
-  gap.marks().flat_map(mark => {
-    var filled = copy draft
-    filled.fill(mark)
-    translations(filled)
-  })
-}
-
-fn translations_of(line: Line) -> List<Sentence> { translations(Draft(sentence_for(line))) }
 
 // Every line that some choice of translations leads to.
 fn reachable_lines() -> List<Line> {
   var lines: List<Line> = [first_line()], at = 0
   while at < lines.size {
-    for heard in translations_of(lines[at]) {
+    for heard in translations(lines[at]) {
       if line_after(heard) is some(next) { lines.push_unique(next) }
     }
 
@@ -58,7 +47,7 @@ test "no hint, answer or reaction is blank, or shared by two readings" {
 }
 
 test "a translation gets at most one reply, from its listener to its speaker" {
-  for heard in reachable_lines().flat_map(line => translations_of(line)) {
+  for heard in reachable_lines().flat_map(line => translations(line)) {
     replies = responses_to(heard).filter_map(response => response.reply)
     expect replies.size <= 1
     for reply in replies {
@@ -70,7 +59,7 @@ test "a translation gets at most one reply, from its listener to its speaker" {
 
 test "the talk only moves forward, and only ends in the last scene" {
   order = gists_in_order()
-  for heard in reachable_lines().flat_map(line => translations_of(line)) {
+  for heard in reachable_lines().flat_map(line => translations(line)) {
     at = order.find(heard.gist) else panic("not in a scene")
     if line_after(heard) is some(next) {
       expect order[at + 1..].has(next.gist)
@@ -81,7 +70,7 @@ test "the talk only moves forward, and only ends in the last scene" {
 }
 
 test "Hedda's reply depends on how she hears of the soup" {
-  replies = translations_of(first_line()).map(heard => (heard.marks[0], line_after(heard)?.gist))
+  replies = translations(first_line()).map(heard => (heard.marks[0], line_after(heard)?.gist))
   expect replies == [(:seen, :changed_daughter), (:heard, :long_wait)]
 }
 

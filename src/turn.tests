@@ -1,4 +1,4 @@
-const long_wait = Line { gist: :long_wait, marks: [:seen], memory: "" }
+import ./steps { long_wait }
 
 test "what the player supplies is heard, whatever was meant" (day: DayNumber) {
   var turn = Turn(day, long_wait)
