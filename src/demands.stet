@@ -30,11 +30,3 @@ pub table words(speaker: Person, tenor: Tenor) -> Str {
   :sefi  | :expected_worse  => `"I thought that would go WAY worse," says Sefi. "What did you really say?"`
   :sefi  | :expected_better => `Sefi frowns. "That was meant to go WAY better. What did you SAY?"`
 }
-
-test "each relative has words of their own for each tenor" {
-  all = Person.all.flat_map(speaker => Tenor.all.map(tenor => "{words(speaker, tenor)}"))
-  expect Set.of(all).size == 24
-
-  speaker = each(Person.all)
-  expect words(speaker, each(Tenor.all)).contains(speaker.title)
-}

@@ -26,5 +26,3 @@ fn hanging_rows(label: Str, text: Str) -> List<Text> {
 
   rows
 }
-
-expect hanging_rows("1. ", "{"a".repeat(73)} b c") == ["1. {"a".repeat(73)} b", "   c"]

@@ -16,9 +16,3 @@ pub fn Secret.of(day: DayNumber, gist: Gist, gap: Distinction) -> Secret {
   marks = gap.marks()
   Secret { mark: marks[rng.below(marks.size)], is_hinted: rng.below(3) > 0 }
 }
-
-test "any mark may be meant, with a hint or without" {
-  mark = each(Mark.all)
-  secrets = List.filled_by(100, at => Secret.of(at + 1, :long_wait, mark.distinction))
-  expect secrets.has(Secret { mark, is_hinted: each(true, false) })
-}

@@ -10,6 +10,12 @@ fn is_one_in(n: Int, count: Int, total: Int) -> Bool {
   (F64(count) / F64(total) - 1.0 / F64(n)).abs() < 0.05
 }
 
+test "any mark may be meant, with a hint or without" {
+  mark = each(Mark.all)
+  secrets = List.filled_by(100, at => Secret.of(at + 1, :long_wait, mark.distinction))
+  expect secrets.has(Secret { mark, is_hinted: each(true, false) })
+}
+
 test "a gap's meanings are equally likely, and each goes without a hint one time in three" {
   gap = each(Distinction.all)
   for gist in Gist.all {

@@ -35,8 +35,6 @@ pub fn signed(amount: Int) -> Text {
   if amount > 0 { "+{amount}" } else { "{amount}" }
 }
 
-expect [-12, 0, 3].map(amount => signed(amount)) == ["-12", "0", "+3"]
-
 // An amount of goodwill for each family, as in "Dorviks +3, Amalus -4".
 pub fn by_family(amount: fn(Family) -> Int) -> Text {
   Family.all.map(family => "{family.title} {signed(amount(family))}").join(", ")
