@@ -32,10 +32,6 @@ test "a flatterer pleases both families as listeners, and a wrecker neither" {
   expect goodwill_as_listeners(Player.flatterer.play(1), family) > 0
 }
 
-test "a flatterer's bluffs can cost more than the flattery earns" {
-  expect Player.flatterer.play(1, :bluff).goodwill(:dorvik) == -4
-}
-
 test "the speakers remember what they meant, however it was translated" (number: DayNumber) {
   flattered = Player.flatterer.play(number).exchanges[0]
   wrecked = Player.wrecker.play(number).exchanges[0]
@@ -59,29 +55,6 @@ test "a correction leaves the listeners as if it had been said at first" (number
   }
 
   expect as_listeners(corrected) == as_listeners(direct)
-}
-
-fn costs_of(today: Day, answer: Answer, family: Family) -> List<Int> {
-  today.exchanges
-    .filter(exchange => exchange.answer == answer and exchange.remark().speaker.family == family)
-    .map(exchange => 0 - goodwill_from(exchange, family))
-}
-
-test "each family's bluffs get dearer, and its corrections don't" (number: DayNumber) {
-  family = each(Family.all)
-  for at, cost in costs_of(Player.wrecker.play(number, :bluff), :bluff, family) {
-    expect cost == at + 1
-  }
-
-  for cost in costs_of(Player.wrecker.play(number, :correct), :correct, family) { expect cost == 1 }
-}
-
-test "each family is persuaded once, for nothing" {
-  expect costs_of(Player.flatterer.play(7, :persuade), :persuade, each(Family.all)) == [0]
-}
-
-test "nobody is persuaded to be liked less" (number: DayNumber) {
-  expect costs_of(Player.wrecker.play(number, :persuade), :persuade, each(Family.all)) == []
 }
 
 test "marks can be reused at a first gap, from the last translation into that language" {

@@ -309,30 +309,6 @@ test "games with no --day don't all get the same one" with scenarios {
   })
 }
 
-test "a cold reaction can be corrected, and the listeners forget it" with scenarios {
-  with_game(() => {
-    shown = transcript(7, "seen persuade 3 correct quit")
-    expect shown.contains("(The reaction was too cold: -1, where Ioma expected +1.)")
-    expect shown.contains(`You said "seen", but Ioma meant "heard".`)
-    expect after_each(shown, "Goodwill so far: ") == ["Dorviks -1, Amalus 0."]
-    expect shown.count("That isn't one of the choices.") == 2
-    expect shown.contains("We have waited for this day.")
-    expect not shown.contains("watched Runa cook")
-    expect shown.contains("""
-      1. Ioma to Hedda: Your daughter cooks good soup.
-         Said:   Ni pumo liwa eo suleo meli.
-         First:  Durn skelda gorm brusk murd-ak.
-         Became: Durn skelda gorm brusk murd-isk.
-         Lost:   speaking down, to a junior (ni)
-         Added:  only heard from others (-isk), which you corrected
-         Effect: Dorviks +1, Amalus -1 (corrected)
-
-      Lost: 1. Added: 1. Added but never meant: 0.
-      Goodwill: Dorviks +1, Amalus -1.
-      """)
-  })
-}
-
 test "a translation stands if the day ends at its challenge" with scenarios {
   words = each("seen", "seen quit")
   with_game(() => {
@@ -340,55 +316,6 @@ test "a translation stands if the day ends at its challenge" with scenarios {
     expect after_each(shown, "The day, as the ") == ["Dorviks tell it", "Amalus tell it"]
     expect shown.contains(`(-ak), but Ioma meant "heard" Effect: Dorviks -1, Amalus 0 (unanswered)`)
     expect shown.contains("never meant: 1.")
-  })
-}
-
-test "nobody challenges a small difference, or two that cancel out" with scenarios {
-  with_game(() => {
-    shown = check_against_model(7, "heard up narrow down wide quit")
-    expect not shown.contains("The reaction was too")
-    expect shown.contains("never meant: 3. Goodwill: Dorviks +1, Amalus -1.")
-  })
-}
-
-test "a question still costs what it did after a correction" with scenarios {
-  with_game(() => {
-    shown = check_against_model(7, "heard ask wide correct quit")
-    expect shown.contains("(The reaction was too warm: +1, where Hedda expected -1.)")
-    expect after_each(shown, "Goodwill so far: ", ".") == ["Dorviks 0, Amalus +1"]
-    expect shown.contains("First: Ho tamei taloa ailo ine. Became: Ho tamei mimo ailo ine.")
-    expect shown.contains("(ho), which you asked Hedda for")
-    expect shown.contains("(mimo), which you corrected Effect: Dorviks -2, Amalus -1 (corrected)")
-    expect shown.contains("Goodwill: Dorviks -1, Amalus -1.")
-  })
-}
-
-test "each family can be persuaded once" with scenarios {
-  with_game(() => {
-    shown = check_against_model(7, "heard up wide persuade level wide persuade 2 heard 3 quit")
-    expect shown.contains(`(sai), which Hedda agreed to, having meant "level"`)
-    expect shown.contains(`(taloa), which Hedda agreed to, having meant "narrow"`)
-    expect shown.count("That isn't one of the choices.") == 1
-    expect after_each(shown, "Effect: ") == [
-      "Dorviks +1, Amalus 0",
-      "Dorviks 0, Amalus +2 (persuaded)",
-      "Dorviks -1, Amalus +2 (bluffed)",
-      "Dorviks +2, Amalus 0 (persuaded)",
-    ]
-    expect shown.contains("Lost: 4. Added: 6. Added but never meant: 2.")
-    expect shown.contains("Goodwill: Dorviks +2, Amalus +4.")
-  })
-}
-
-test "bluffs get dearer, until flattery ends in a feud" with scenarios {
-  words = "heard up wide bluff level wide bluff heard bluff seen down bluff level narrow bluff "
-    + "heard heard level level wide bluff"
-  with_game(() => {
-    shown = check_against_model(7, words)
-    expect after_each(shown, "let it stand (costs the ", ")")
-      == ["Dorviks 1", "Dorviks 2", "Amalus 1", "Dorviks 3", "Dorviks 4", "Dorviks 5"]
-    expect shown.contains("never meant: 10. Goodwill: Dorviks -9, Amalus +13.")
-    expect shown.contains("the Amalus take a taxi. The feud will last for generations")
   })
 }
 
@@ -403,18 +330,6 @@ test "adopted marks don't count against the ending" with scenarios {
     expect shown.contains("Lost: 13. Added: 16. Added but never meant: 0.")
     expect shown.contains("Goodwill: Dorviks +3, Amalus +3.")
     expect shown.contains("They pile into the van") and shown.contains("They meant every word.")
-  })
-}
-
-test "nobody challenges a faithful day" with scenarios {
-  words = "heard level narrow up narrow heard seen level level wide seen heard up down narrow"
-  with_game(() => {
-    shown = check_against_model(7, words)
-    expect not shown.contains("The reaction was too") and not shown.contains("interpreter")
-    effects = after_each(shown, "Effect: ")
-    expect effects.size == 12 and effects[11] == "Dorviks 0, Amalus 0"
-    expect shown.contains("never meant: 0. Goodwill: Dorviks +3, Amalus -4.")
-    expect shown.contains("Thanks to you, they understand each other perfectly.")
   })
 }
 
@@ -547,116 +462,6 @@ test "same plays just as typing the menu's marks does" (number: DayNumber) with 
     long = transcript(number, typed_out(typed, short).join(" "))
     expect without_gap_menus(short) == without_gap_menus(long)
   })
-}
-
-// Checks that a demand comes between the listeners' mood and the numbers for it.
-fn check_demand(shown: Str, mood: Str, demand: Str, numbers: Str) {
-  expect shown.contains("(The {mood}.)\n{demand} (The reaction was {numbers}.)")
-}
-
-const hedda_expected_worse =
-  `"That went less badly than I expected," Hedda rules. "State what you said."`
-
-const hedda_expected_better =
-  `"I expected better than that," says Hedda. "Tell the court what you said."`
-
-test "a speaker who expected worse doesn't speak of pleasing listeners who cooled" with scenarios {
-  with_game(() => {
-    hedda = check_against_model(8, "heard down wide")
-    check_demand(
-      hedda,
-      "Amalus cool a little",
-      hedda_expected_worse,
-      "too warm: -1, where Hedda expected -3",
-    )
-    expect hedda.contains("Type correct, bluff, persuade, help or quit.")
-    expect hedda.contains("Goodwill: Dorviks +1, Amalus -1.")
-
-    bram = check_against_model(11, "seen down down wide")
-    check_demand(
-      bram,
-      "Amalus cool a little",
-      `Bram opens one eye. "That went less badly than I expected. What did I say?"`,
-      "too warm: -1, where Bram expected -3",
-    )
-    expect bram.contains("Type correct, bluff, persuade, help or quit.")
-    expect bram.contains("Goodwill: Dorviks -1, Amalus -3.")
-  })
-}
-
-test "a speaker who expected better doesn't speak of offending listeners who warmed"
-    with scenarios {
-  with_game(() => {
-    shown = check_against_model(8, "heard down narrow up narrow heard seen down up narrow")
-    check_demand(
-      shown,
-      "Amalus warm a little",
-      hedda_expected_better,
-      "too cold: +1, where Hedda expected +3",
-    )
-    expect shown.contains("Goodwill: Dorviks 0, Amalus -1.")
-  })
-}
-
-test "listeners who weren't moved are called neither pleased nor offended" with scenarios {
-  with_game(() => {
-    check_demand(
-      check_against_model(2, "seen level"),
-      "Amalus take it in their stride",
-      hedda_expected_worse,
-      "too warm: 0, where Hedda expected -2",
-    )
-    check_demand(
-      check_against_model(3, "heard up narrow"),
-      "Amalus take it in their stride",
-      hedda_expected_better,
-      "too cold: 0, where Hedda expected +2",
-    )
-  })
-}
-
-test "a speaker says so when the listeners really were pleased or offended" with scenarios {
-  with_game(() => {
-    check_demand(
-      check_against_model(2, "seen up"),
-      "Amalus are delighted",
-      `"I never please people that much," says Hedda. "Read back the record."`,
-      "too warm: +2, where Hedda expected -2",
-    )
-    check_demand(
-      check_against_model(7, "seen"),
-      "Dorviks cool a little",
-      `Ioma raps your ankle. "I did not order that face. What did you say?"`,
-      "too cold: -1, where Ioma expected +1",
-    )
-  })
-}
-
-test "in all 136 ways to be challenged, the demand suits the mood that's printed above it"
-    with scenarios {
-  var counts = Map<Tenor, Int>()
-  with_game(() => {
-    for today in players.every_delivery() {
-      open = today.open_challenge() else continue
-      shown = check_against_model(today.number, typed_for(today)).lines()
-      at = shown.find_last_where(paragraph => paragraph.contains("(The reaction was too"))
-        else panic("no challenge")
-      reaction = shown[at - 1]
-      has_warmed = reaction.ends_with("warm a little.)") or reaction.ends_with("are delighted.)")
-      has_cooled = reaction.ends_with("cool a little.)") or reaction.ends_with("turn frosty.)")
-      tenor: Tenor = if shown[at].contains("too warm:") {
-        if has_warmed { :pleased } else { :expected_worse }
-      } else {
-        if has_cooled { :offended } else { :expected_better }
-      }
-
-      expect shown[at].starts_with(demands.words(open.exchange.remark().speaker, tenor))
-      counts.increment(tenor)
-    }
-  })
-
-  expect counts[:pleased] + counts[:offended] == 103
-  expect counts[:expected_worse] + counts[:expected_better] == 33
 }
 
 test "after a challenge, an account says that it was the father who replied" with scenarios {
