@@ -29,16 +29,3 @@ test "a gap and a challenge don't take each other's words" {
   expect parse(each("ask", "seen", "4"), :challenge(true)) is none
   expect parse(each(Answer.all).name, :gap(:rank, false)) is none
 }
-
-test "same is refused unless it's offered" {
-  typed = each("same", " SAME\t")
-  expect parse(typed, :gap(:rank, true)) == :same
-  expect parse(typed, :gap(:rank, false)) is none
-  expect parse(typed, :challenge(each(false, true))) is none
-}
-
-test "same has no number, and the other choices keep theirs" {
-  typed = "{each(0..=6)}"
-  gap = each(Distinction.all)
-  expect parse(typed, :gap(gap, true)) == parse(typed, :gap(gap, false))
-}

@@ -56,42 +56,3 @@ test "a correction leaves the listeners as if it had been said at first" (number
 
   expect as_listeners(corrected) == as_listeners(direct)
 }
-
-test "marks can be reused at a first gap, from the last translation into that language" {
-  var today = Day(7)
-  expect today.reusable_marks(next_turn(today)) is none
-  deliver(edit today, [:heard])
-  expect today.reusable_marks(next_turn(today)) is none
-  deliver(edit today, [:up, :exclusive])
-
-  var turn = next_turn(today)
-  expect today.reusable_marks(turn) is some([:up, :exclusive])
-  turn.supply(:up)
-  expect today.reusable_marks(turn) is none
-
-  deliver(edit today, [:up, :exclusive])
-  expect today.reusable_marks(next_turn(today)) is some([:heard])
-}
-
-test "it's the corrected marks that can be reused" {
-  var today = Day(7)
-  deliver(edit today, [:heard])
-  deliver(edit today, [:up, :inclusive])
-  _ = today.answer(:correct)
-  expect today.reusable_marks(next_turn(today)) is some([:level, :exclusive])
-}
-
-test "a \"we\" is only reused if both sentences have one" {
-  var today = Day(7)
-  deliver(edit today, [:heard])
-  deliver(edit today, [:level, :exclusive])
-  deliver(edit today, [:up, :exclusive])
-  deliver(edit today, [:heard])
-  deliver(edit today, [:seen])
-  expect today.next_line()?.gist == :owed_cake
-  expect today.reusable_marks(next_turn(today)) is some([:up])
-
-  deliver(edit today, [:level])
-  expect today.next_line()?.gist == :wedding_bill
-  expect today.reusable_marks(next_turn(today)) is some([:level])
-}

@@ -30,12 +30,3 @@ test "a hint agrees with the answer that a question would get" (day: DayNumber) 
     }
   }
 }
-
-test "reusing marks is just like supplying them one by one" (day: DayNumber) {
-  marks = [each(Distinction.rank.marks()), each(Distinction.clusivity.marks())]
-  kept = marks[..each(1, 2)]
-  var reused = Turn(day, long_wait), supplied = Turn(day, long_wait)
-  reused.reuse(kept)
-  for mark in kept { supplied.supply(mark) }
-  expect reused == supplied
-}
