@@ -1,3 +1,5 @@
+import server/scenarios
+import ./games { check_against_model, with_game }
 import ./players
 import ./steps { deliver, next_turn }
 import ./story { Person }
@@ -77,4 +79,27 @@ test "both accounts say who made a remark before they call anyone he or she" {
   }
 
   expect stray.keys() == []
+}
+
+test "after a challenge, an account says that it was the father who replied" with scenarios {
+  words = "heard level narrow up narrow heard seen level level wide seen seen bluff ask ask"
+  with_game(() => {
+    shown = check_against_model(7, words)
+    expect shown.contains(
+      "Ioma challenged the interpreter, who denied everything rather quickly. "
+        + "The father brought her his grief at losing a child, as a son would."
+    )
+    expect shown.contains("Goodwill: Dorviks +1, Amalus 0.")
+  })
+}
+
+test "after a question, an account says that it was the captain who replied" with scenarios {
+  with_game(() => {
+    shown = check_against_model(4, "ask level down wide ask seen up ask ask ask")
+    expect shown.contains(
+      "The interpreter asked Hedda who outranks whom, and we wished that the floor would open. "
+        + "Three hundred cousins are coming. The captain has seen them."
+    )
+    expect shown.contains("Goodwill: Dorviks -2, Amalus -1.")
+  })
 }

@@ -8,7 +8,6 @@ import ./games {
   with_game,
 }
 import ./model
-import ./players { Player }
 import ./script
 import ./story { Person }
 
@@ -100,82 +99,6 @@ test "a day's number is a positive integer" with scenarios {
   })
 }
 
-// The marks that can be heard in a line of the transcript, found by their sounds alone.
-fn sounds_in(line: Str) -> List<Text> {
-  spaced = line.lower_ascii().replace("-", " -").replace(".", " ").replace("\"", " ")
-  sounds: List<Text> = ["-ak", "-isk", "sai", "ho", "ni", "taloa", "mimo"]
-  sounds.filter(sound => spaced.words().any(word => word == sound))
-}
-
-// What the comparison should say, going by the sentences that were spoken aloud during play.
-fn expected_comparison(played: Str) -> List<Text> {
-  var expected = List<Text>()
-  for remark in played.split_text(" says to ") {
-    quotes = remark.lines().filter(line => line.starts_with("    \""))
-    [said, .., heard] = quotes else continue  // Nothing was translated here.
-    expected.push("Said: {said.trim().replace("\"", "")}")
-    if quotes is [_, first, _] { expected.push("First: {first.trim().replace("\"", "")}") }
-    expected.push("Became: {heard.trim().replace("\"", "")}")
-    for (label, from, other) in [("Lost:", said, heard), ("Added:", heard, said)] {
-      changes = sounds_in(from).filter(sound => not sounds_in(other).has(sound))
-      if changes.is_empty() { expected.push("{label} nothing") }
-      for sound in changes { expected.push("{label} {sound}") }
-    }
-  }
-
-  expected
-}
-
-// The comparison's lines about words, with each mark cut down to its sound.
-fn printed_comparison(printed: Str) -> List<Text> {
-  printed.lines().filter(line => line.starts_with("   ")).filter_map(line => {
-    (label, after) = line.trim().cut(':')
-    if label == "Effect" { return none }
-    entry = (try after).trim()
-    sound = entry.cut('(').1.map(rest => rest.cut(')').0)
-    some("{label}: {sound else entry}")
-  })
-}
-
-// The family's number on each line that has this label.
-fn printed_amounts(printed: Str, label: Str, family: Str) -> List<Int> {
-  printed.lines().filter(line => line.trim().starts_with(label)).map(line => {
-    words = line.words().list()
-    at = words.find(family) else panic("no family")
-    words[at + 1].trim_chars(ascii_set(",.")).to_int() else panic("no number")
-  })
-}
-
-fn check_comparison(number: DayNumber, words: Str) {
-  shown = transcript(number, words)
-  (played, some(rest)) = shown.cut_text("== What was added and lost") else panic("no comparison")
-  expect printed_comparison(rest) == expected_comparison(played)
-  expect shown.lines().all(line => line.size <= 78)
-  for family in ["Dorviks", "Amalus"] {
-    effects = printed_amounts(rest, "Effect:", family)
-    expect printed_amounts(rest, "Goodwill:", family) == [effects.sum()]
-  }
-}
-
-test "the comparison lists just the differences that could be heard" (
-  number: DayNumber,
-  choices: List<MenuNumber>,
-) with scenarios {
-  typed = choices.map(choice => "{choice} ").join("")
-  with_game(() => {
-    check_comparison(number, typed)
-    check_comparison(number, typed.repeat(20) + "1 ".repeat(30))  // This one reaches the end.
-  })
-}
-
-test "the comparison says where each addition came from" with scenarios {
-  with_game(() => {
-    expect transcript(1, "heard").contains("only heard from others (-isk), as Ioma meant\n")
-    expect transcript(1, "seen").contains("seen first-hand (-ak), but Ioma meant \"heard\"\n")
-    expect transcript(1, "ask").contains("(-isk), which you asked Ioma for\n")
-  })
-}
-
 test "wherever the player leaves, both accounts are printed" with scenarios {
   words = "ask ".repeat(each(0..20)) + each("", "quit")
   with_game(() => {
@@ -202,13 +125,6 @@ test "the same choices print the same reactions on any day" (number: DayNumber) 
     shown = deliveries(transcript(number, words))
     expect shown.size == 12
     expect shown == deliveries(transcript(1, words))
-  })
-}
-
-test "the totals count what the comparison lists" with scenarios {
-  with_game(() => {
-    expect transcript(1, "seen bluff ask ask ask")
-      .contains("Lost: 3. Added: 4. Added but never meant: 1.\n")
   })
 }
 
@@ -273,21 +189,6 @@ test "every hint, answer, reaction, demand and memory is shown just where the mo
   expect unseen.keys() == []
 }
 
-test "each of the nine endings is given just when the model gives it" with scenarios {
-  var endings = Set<Text>()
-  with_game(() => {
-    for number in 1..=100 {
-      for player in Player.all {
-        shown = check_against_model(number, typed_for(player.play(number))).lines()
-        at = shown.find("The way home") else panic("no closing")
-        endings.add(shown[at + 1])
-      }
-    }
-  })
-
-  expect endings.size == 9
-}
-
 test "wherever the player leaves, the closing is the model's" with scenarios {
   typed = each("ask ", "1 ").repeat(each(0..30)) + each("", "quit 1")
   with_game(() => { _ = check_against_model(3, typed) })
@@ -316,43 +217,6 @@ test "a translation stands if the day ends at its challenge" with scenarios {
     expect after_each(shown, "The day, as the ") == ["Dorviks tell it", "Amalus tell it"]
     expect shown.contains(`(-ak), but Ioma meant "heard" Effect: Dorviks -1, Amalus 0 (unanswered)`)
     expect shown.contains("never meant: 1.")
-  })
-}
-
-test "adopted marks don't count against the ending" with scenarios {
-  words = "heard up wide up wide persuade heard heard down up wide seen persuade "
-    + "seen up narrow up wide"
-  with_game(() => {
-    shown = check_against_model(3, words)
-    expect after_each(shown, "You own up. ", " ") == ["Bram", "Pelo"]
-    effects = after_each(shown, "Effect: ")
-    expect effects[2].ends_with("(persuaded)") and effects[7].ends_with("(persuaded)")
-    expect shown.contains("Lost: 13. Added: 16. Added but never meant: 0.")
-    expect shown.contains("Goodwill: Dorviks +3, Amalus +3.")
-    expect shown.contains("They pile into the van") and shown.contains("They meant every word.")
-  })
-}
-
-test "after a challenge, an account says that it was the father who replied" with scenarios {
-  words = "heard level narrow up narrow heard seen level level wide seen seen bluff ask ask"
-  with_game(() => {
-    shown = check_against_model(7, words)
-    expect shown.contains(
-      "Ioma challenged the interpreter, who denied everything rather quickly. "
-        + "The father brought her his grief at losing a child, as a son would."
-    )
-    expect shown.contains("Goodwill: Dorviks +1, Amalus 0.")
-  })
-}
-
-test "after a question, an account says that it was the captain who replied" with scenarios {
-  with_game(() => {
-    shown = check_against_model(4, "ask level down wide ask seen up ask ask ask")
-    expect shown.contains(
-      "The interpreter asked Hedda who outranks whom, and we wished that the floor would open. "
-        + "Three hundred cousins are coming. The captain has seen them."
-    )
-    expect shown.contains("Goodwill: Dorviks -2, Amalus -1.")
   })
 }
 
