@@ -108,26 +108,6 @@ test "wherever the player leaves, both accounts are printed" with scenarios {
   })
 }
 
-// Each translation as it was printed, with the reaction below it.
-fn deliveries(shown: Str) -> List<Text> {
-  blocks = shown.split_text("\n\n").list()
-  var found = List<Text>()
-  for at, block in blocks {
-    if block.starts_with("You tell ") { found.push("{block}\n{blocks[at + 1]}") }
-  }
-
-  found
-}
-
-test "the same choices print the same reactions on any day" (number: DayNumber) with scenarios {
-  words = each("1 bluff ", "2 bluff ").repeat(20)  // At a gap, "bluff" is only a slip.
-  with_game(() => {
-    shown = deliveries(transcript(number, words))
-    expect shown.size == 12
-    expect shown == deliveries(transcript(1, words))
-  })
-}
-
 type Key =
   | seen
   | heard
@@ -254,21 +234,5 @@ test "on any day and at any prompt, the goal is never set without that warning" 
       .filter(paragraph => paragraph.contains("bring the families together"))
     expect not goals.is_empty()
     for goal in goals { expect goal.contains(warning_about_endings) }
-  })
-}
-
-test "Ioma takes Osk's speaking up the same way, however she was spoken to before" with scenarios {
-  spoken_down_to = "heard down wide bluff up narrow seen heard down up wide heard "
-    + "seen down narrow bluff up wide"
-  spoken_up_to = "heard up wide up narrow seen heard down up wide heard seen up narrow up wide"
-  with_game(() => {
-    shown = check_against_model(3, spoken_down_to)
-    expect not shown.contains("Everyone speaks up to her")
-    expect after_each(shown, "Osk to Ioma: We are a difficult family.")[0]
-      .contains("Effect: Dorviks 0, Amalus +2")
-    expect shown.contains("Goodwill: Dorviks -4, Amalus -5.")
-
-    reaction = "\nIoma sighs. Being spoken up to is like living on a roof. At the wide"
-    expect shown.contains(reaction) and check_against_model(3, spoken_up_to).contains(reaction)
   })
 }

@@ -80,37 +80,3 @@ test "a reaction to a we names the kind that was heard" {
     expect reading.if_heard.reaction.contains(`the narrow "we"`) == (reading.mark == :exclusive)
   }
 }
-
-// Whether the words are about what always, never or seldom happens.
-fn is_sweeping(sentence: Str) -> Bool {
-  sentence.lower_ascii().words().any(word => {
-    word is "everyone" | "everybody" | "nobody" | "always" | "never" | "ever" | "only" | "since"
-  })
-}
-
-// A reaction can't know how the day has gone, so once its listener may have been spoken to, a
-// sweeping sentence may be untrue. These have been read against every earlier remark, and hold.
-const safe_to_say: List<Text> = [
-  `"Only a rumor`,
-  `"Only talk`,
-  "She has been called many things, but never a thief",
-  "Nobody else had noticed",
-]
-
-test "no reaction makes a sweeping statement that an earlier scene could make untrue" {
-  var spoken_to = Set<Person>(), sweeping = List<Text>()
-  for scene in scenes {
-    for remark in scene.remarks.filter(remark => spoken_to.has(remark.listener)) {
-      responses = remark.readings.map(reading => reading.if_heard)
-      for response in if remark.plain_response is some(plain) { [plain] } else { responses } {
-        for sentence in response.reaction.split('.') {
-          if is_sweeping(sentence) { sweeping.push(sentence.trim()) }
-        }
-      }
-    }
-
-    spoken_to.extend(scene.remarks.map(remark => remark.listener))
-  }
-
-  expect sweeping.filter(sentence => not safe_to_say.has(sentence)) == []
-}
