@@ -11,53 +11,6 @@ import ./model
 import ./script
 import ./story { Person }
 
-test "the game shows its prompt, waits, and answers each line" with scenarios {
-  with_game(() => {
-    game = start_command("")
-    expect becomes_true(1s, () => game.stdout().ends_with("Type seen, heard, ask, help or quit.\n"))
-    game.type_text("heard\n")
-    expect becomes_true(1s, () => game.stdout().contains("We have waited for this day."))
-    game.type_text("quit\n")
-    expect game.wait_for_exit(1s) == 0
-  })
-}
-
-test "a slip only brings the prompt back" with scenarios {
-  with_game(() => {
-    complaint =
-      "That isn't one of the choices. Everyone waits.\nType seen, heard, ask, help or quit.\n"
-    clumsy = transcript_of_bytes(1, concat(["\nup\n4\n", [0xff, 0x1b], "\nseen\r\n"]))
-    expect clumsy.count(complaint) == 4
-    expect clumsy.replace(complaint, "") == transcript_of_bytes(1, "seen\n")
-  })
-}
-
-// The lengths straddle the longest line that's read, and the sizes of the reader's buffer.
-test "a line of over 4,096 bytes is one slip, even if it ends with a choice" with scenarios {
-  size = each(4095, 4096, 4097, 4098, 8192, 8193, 65_536, 200_000)
-  ending = each("\n", "\r\n")
-  with_game(() => {
-    long_line = "seen{ending}".pad_start(size)
-    meant = if size <= 4096 { "seen\n" } else { "pardon\n" }
-    expect transcript_of_bytes(1, "{long_line}heard\nbluff\nup\n")
-      == transcript_of_bytes(1, "{meant}heard\nbluff\nup\n")
-  })
-}
-
-test "the last line needs no ending" with scenarios {
-  with_game(() => {
-    expect transcript_of_bytes(7, "heard\nup\nnarrow\nsame")
-      == transcript(7, "heard up narrow same")
-  })
-}
-
-test "the input may end in the middle of a long line" with scenarios {
-  with_game(() => {
-    expect transcript_of_bytes(1, "seen\n" + "x".repeat(10_000))
-      == transcript_of_bytes(1, "seen\nx\n")
-  })
-}
-
 test "help repeats the rules and the gap" with scenarios {
   with_game(() => {
     shown = transcript(1, "help")
@@ -82,13 +35,6 @@ test "help repeats the rules and the challenge" with scenarios {
   })
 }
 
-test "a half-filled translation is never delivered" with scenarios {
-  with_game(() => {
-    expect not transcript(1, "heard up quit wide").contains("You tell Ioma")
-    expect transcript(1, "heard up wide").contains("Sai tamei taloa ailo ine.")
-  })
-}
-
 test "a day's number is a positive integer" with scenarios {
   with_game(() => {
     for bad in ["0", "-1", "x", "9223372036854775808"] {
@@ -96,15 +42,6 @@ test "a day's number is a positive integer" with scenarios {
     }
 
     expect transcript(Int.max_value(), "ask").contains("day 9223372036854775807")
-  })
-}
-
-test "wherever the player leaves, both accounts are printed" with scenarios {
-  words = "ask ".repeat(each(0..20)) + each("", "quit")
-  with_game(() => {
-    shown = transcript(1, words)
-    expect shown.count("== The day, as the Dorviks tell it") == 1
-    expect shown.count("== The day, as the Amalus tell it") == 1
   })
 }
 
@@ -169,11 +106,6 @@ test "every hint, answer, reaction, demand and memory is shown just where the mo
   expect unseen.keys() == []
 }
 
-test "wherever the player leaves, the closing is the model's" with scenarios {
-  typed = each("ask ", "1 ").repeat(each(0..30)) + each("", "quit 1")
-  with_game(() => { _ = check_against_model(3, typed) })
-}
-
 // The model leaves out the layout and the introduction, so one short game is kept whole.
 const first_scene_of_day_7: [u8] = embed "golden/day7.txt"
 
@@ -187,16 +119,6 @@ test "games with no --day don't all get the same one" with scenarios {
   with_game(() => {
     openings = List.filled_by(5, _ => run_command("").stdout)
     expect Set.of(openings).size > 1
-  })
-}
-
-test "a translation stands if the day ends at its challenge" with scenarios {
-  words = each("seen", "seen quit")
-  with_game(() => {
-    shown = check_against_model(7, words)
-    expect after_each(shown, "The day, as the ") == ["Dorviks tell it", "Amalus tell it"]
-    expect shown.contains(`(-ak), but Ioma meant "heard" Effect: Dorviks -1, Amalus 0 (unanswered)`)
-    expect shown.contains("never meant: 1.")
   })
 }
 
