@@ -1,6 +1,6 @@
 import server/scenarios
 import ./day { Day }
-import ./games { after_each, check_against_model, transcript, with_game }
+import ./games { after_each, check_against_model, to_the_doors, transcript, with_game }
 import ./grammar { Mark }
 import ./players { Player }
 import ./secret { DayNumber }
@@ -86,6 +86,17 @@ test "a question still costs what it did after a correction" with scenarios {
   })
 }
 
+test "the listener replies to the correction, and not to the first try" with scenarios {
+  with_game(() => {
+    shown = check_against_model(7, "{to_the_doors} correct")
+    expect shown.contains(`Ioma says to Osk, in Oluan: "Sai wela mimo omale."`)
+    expect after_each(shown, "Effect: ")[10] == "Dorviks -1, Amalus -3 (corrected)"
+    reply = after_each(shown, "12. Ioma to Osk: ")[0]
+    expect reply.count("Lost: ") == 2 and reply.contains("Added: nothing")
+    expect shown.contains("never meant: 0. Goodwill: Dorviks +2, Amalus -4.")
+  })
+}
+
 // Bluffing.
 
 fn costs_of(today: Day, answer: Answer, family: Family) -> List<Int> {
@@ -143,5 +154,14 @@ test "each family can be persuaded once" with scenarios {
     ]
     expect shown.contains("Lost: 4. Added: 6. Added but never meant: 2.")
     expect shown.contains("Goodwill: Dorviks +2, Amalus +4.")
+  })
+}
+
+test "persuading at the last challenge lets the reply end the day" with scenarios {
+  with_game(() => {
+    shown = check_against_model(7, "{to_the_doors} persuade help")
+    expect shown.contains(`Ioma says to Osk, in Oluan: "Ho wela taloa omale."`)
+    expect shown.contains("never meant: 0. Goodwill: Dorviks +3, Amalus -1.")
+    expect transcript(7, "{to_the_doors} persuade help") == transcript(7, "{to_the_doors} persuade")
   })
 }

@@ -6,6 +6,11 @@ import ./main
 import ./model
 import ./secret { DayNumber }
 
+// Plays day 7 faithfully up to its last gap, and there puts Osk's narrow "we" as wide. He
+// challenges that.
+pub const to_the_doors =
+  "heard level narrow up narrow heard seen level level wide seen heard up down wide"
+
 pub fn with_game(scene: fn()) { scenarios.run(main.main, autostart: false, scene) }
 
 // All that the game prints, exactly.

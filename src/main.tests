@@ -45,6 +45,30 @@ test "a day's number is a positive integer" with scenarios {
   })
 }
 
+test "games with no --day don't all get the same one" with scenarios {
+  with_game(() => {
+    openings = List.filled_by(5, _ => run_command("").stdout)
+    expect Set.of(openings).size > 1
+  })
+}
+
+test "--help prints the usage, and starts no day" with scenarios {
+  with_game(() => {
+    outcome = run_command("--help")
+    expect outcome.exit_code == 0 and outcome.stderr == ""
+    expect outcome.stdout.starts_with("usage: arrivals") and outcome.stdout.contains("--day N")
+    expect not outcome.stdout.contains("Interpreting at Arrivals")
+  })
+}
+
+test "an operand is refused, and starts no day" with scenarios {
+  with_game(() => {
+    outcome = run_command("--day 7 extra")
+    expect outcome.exit_code == 2 and outcome.stdout == ""
+    expect outcome.stderr.contains("it doesn't take any operands")
+  })
+}
+
 type Key =
   | seen
   | heard
@@ -112,13 +136,6 @@ const first_scene_of_day_7: [u8] = embed "golden/day7.txt"
 test "a short game is printed exactly as it was recorded" with scenarios {
   with_game(() => {
     expect transcript(7, "seen bluff ask") == first_scene_of_day_7.utf8()
-  })
-}
-
-test "games with no --day don't all get the same one" with scenarios {
-  with_game(() => {
-    openings = List.filled_by(5, _ => run_command("").stdout)
-    expect Set.of(openings).size > 1
   })
 }
 

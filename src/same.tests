@@ -162,6 +162,19 @@ test "same can be challenged, and is a slip at the challenge" with scenarios {
   })
 }
 
+test "a mark from same can be corrected, beside one that was asked for" with scenarios {
+  with_game(() => {
+    shown = check_against_model(7, "seen bluff ask same ask correct quit")
+    expect after_each(shown, "as last time: ", " Type")[0] == "down"
+    trunk = after_each(shown, "3. Bram to Pelo: ")[0]
+    expect trunk.contains("First: Ni amoi mimo pahu ine. Became: Sai amoi mimo pahu ine.")
+    expect trunk.contains("(sai), which you corrected")
+    expect trunk.contains("(mimo), which you asked Bram for")
+    expect trunk.ends_with("Effect: Dorviks -2, Amalus -1 (corrected)")
+    expect shown.contains("Goodwill: Dorviks -5, Amalus -4.")
+  })
+}
+
 fn closing_of(shown: Str) -> Str { shown.cut_text("The way home").1 else panic("no closing") }
 
 test "a whole day closes as if each same had been typed out" with scenarios {

@@ -23,6 +23,12 @@ code=0
 grep -q '^arrivals: .*standard input' complaint
 "$PROGRAM" --day "$day" < /dev/null | diff - unreadable
 
+# Output that can't be written is reported.
+code=0
+"$PROGRAM" --day 7 < /dev/null > /dev/full 2> complaint || code=$?
+[ "$code" -eq 101 ]
+grep -q "couldn't write its standard output" complaint
+
 # A huge line and a flood of short ones are slips at a challenge too. On day 7, Ioma challenges "seen".
 { echo seen; head -c 50000000 /dev/zero; echo; yes persuade | head -n 100000; echo correct; } |
   "$PROGRAM" --day 7 > challenged
