@@ -1,4 +1,4 @@
-// These tests run the real main on a simulated machine.
+// The command line, and whole games against the model and a recording.
 import random
 import server/scenarios { becomes_true, run_command, start_command }
 import ./challenge { Tenor }
@@ -7,33 +7,8 @@ import ./games {
   MenuNumber, after_each, check_against_model, transcript, transcript_of_bytes, typed_for,
   with_game,
 }
-import ./model
 import ./script
 import ./story { Person }
-
-test "help repeats the rules and the gap" with scenarios {
-  with_game(() => {
-    shown = transcript(1, "help")
-    expect shown.count("Keldic can't state a fact") == 2
-    expect shown.count("Keldic must say whether it was seen or heard.") == 2
-  })
-}
-
-test "help explains same, and offers it again" with scenarios {
-  with_game(() => {
-    shown = transcript(7, "heard up narrow help")
-    expect shown.count("type same to reuse the marks of your last translation") == 2
-    expect shown.count("as last time: up, narrow\n") == 2
-  })
-}
-
-test "help repeats the rules and the challenge" with scenarios {
-  with_game(() => {
-    shown = transcript(1, "seen help")
-    expect shown.count("Speakers watch their listeners") == 2
-    expect shown.count("Goodwill so far: Dorviks -1, Amalus 0.") == 2
-  })
-}
 
 test "a day's number is a positive integer" with scenarios {
   with_game(() => {
@@ -136,42 +111,5 @@ const first_scene_of_day_7: [u8] = embed "golden/day7.txt"
 test "a short game is printed exactly as it was recorded" with scenarios {
   with_game(() => {
     expect transcript(7, "seen bluff ask") == first_scene_of_day_7.utf8()
-  })
-}
-
-const day_3_to_the_ferry = "help heard up wide up narrow seen heard down up wide heard"
-
-test "the start and help both warn of hearsay like the ferry's, which still costs 1"
-    with scenarios {
-  with_game(() => {
-    shown = check_against_model(3, day_3_to_the_ferry)
-    warning = "what the speaker ought to know at first hand. Then they scorn it."
-    expect shown.count(warning) == 1
-    expect model.paragraphs(transcript(3, "")).any(paragraph => paragraph.contains(warning))
-    expect after_each(shown, "Pelo to Hedda: My ferry leaks.")[0]
-      .contains("Effect: Dorviks -1, Amalus 0")
-    expect shown.contains("Goodwill: Dorviks 0, Amalus -1.")
-  })
-}
-
-const warning_about_endings = "not every ending can be reached on every day"
-
-test "the start and help both say that a day may not allow every ending" with scenarios {
-  with_game(() => {
-    expect transcript(3, "").count(warning_about_endings) == 1
-    expect check_against_model(3, day_3_to_the_ferry).count(warning_about_endings) == 1
-  })
-}
-
-test "on any day and at any prompt, the goal is never set without that warning" (
-  number: DayNumber,
-  choices: List<MenuNumber>,
-) with scenarios {
-  typed = choices.map(choice => "{choice} help ").join("")
-  with_game(() => {
-    goals = model.paragraphs(transcript(number, typed))
-      .filter(paragraph => paragraph.contains("bring the families together"))
-    expect not goals.is_empty()
-    for goal in goals { expect goal.contains(warning_about_endings) }
   })
 }

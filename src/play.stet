@@ -1,5 +1,6 @@
 // Plays a day with the person at the terminal.
 import io
+import ./briefing
 import ./challenge { Challenge }
 import ./command { Command, Prompt }
 import ./day { Day }
@@ -14,41 +15,6 @@ import ./wording
 
 // A terminal doesn't take a longer line than this, counting its ending.
 const max_line_bytes = 4096
-
-const introduction = """
-  Runa Dorvik is marrying Teo Amalu. They courted in a third language, and have
-  just gone to look for a lost suitcase. That leaves you, the only one at the
-  airport who speaks both Keldic and Oluan.
-
-  The Dorviks, from the mountains, speak Keldic. They are Runa's mother Hedda, a
-  retired magistrate, her father Bram, and her great-uncle Osk.
-
-  The Amalus, from the islands, speak Oluan. They are Teo's grandmother Ioma,
-  his father Pelo, a ferry captain, and his sister Sefi, who is twelve.
-  """
-
-const help = """
-  Keldic can't state a fact without saying whether it was seen or only heard.
-  The Dorviks take what was seen as sworn testimony. They find hearsay modest,
-  unless it's used to accuse someone, or is about what the speaker ought to know
-  at first hand. Then they scorn it.
-
-  Oluan can't say anything without speaking up, level or down. Up honors, level
-  befriends, and down is for children. Its "we" is either wide, with the
-  listener, or narrow, without.
-
-  Fill each gap by typing a word or its number. A speaker's manner may hint at
-  what they mean. You can ask, and be told the truth, but they may resent it.
-  Try to bring the families together without putting words in their mouths, but
-  know that not every ending can be reached on every day. At a remark's first
-  gap, type same to reuse the marks of your last translation into that language.
-  Type help to see this again, or quit to end the day early.
-
-  Speakers watch their listeners, and challenge you if a sentence earns at least
-  2 more or 2 less goodwill than what they meant. To correct it costs their
-  family 1. To bluff costs that family 1, then 2, and so on. If it went too
-  well, you can persuade them to adopt it for free, once a day for each family.
-  """
 
 const complaint = "That isn't one of the choices. Everyone waits."
 
@@ -90,10 +56,7 @@ pub fn run(edit today: Day, edit input: io.Reader) {
 
   claim never uses Stdin except [read_choice]
 
-  page.heading("Interpreting at Arrivals, day {today.number}")
-  page.paragraph(introduction)
-  page.paragraph(help)
-
+  briefing.show(today.number)
   while today.next_line() is some(line) {
     invariant today.open_challenge() is none
 
@@ -196,7 +159,7 @@ fn fill_gaps(today: Day, edit turn: Turn, edit input: io.Reader) -> Bool {
       }
       some(:same) => turn.reuse(reusable else panic("that wasn't offered"))
       some(:answer(_)) => panic("that isn't on a gap's menu")
-      some(:help) => page.paragraph(help)
+      some(:help) => briefing.show_rules()
       some(:quit) => return false
       none => Console.print(complaint)
     }
@@ -257,7 +220,7 @@ fn read_answer(today: Day, open: Challenge, edit input: io.Reader) -> Answer? {
       some(:answer(answer)) => return answer
       some(:supply(_) | :ask | :same) => panic("that isn't on a challenge's menu")
       some(:help) => {
-        page.paragraph(help)
+        briefing.show_rules()
         show_challenge(today, open)
       }
       some(:quit) => return none
