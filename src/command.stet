@@ -1,4 +1,4 @@
-// Reads what the player types at a gap or a challenge.
+// The choices at a gap or a challenge, and which of them a typed line stands for.
 import unicode
 import ./grammar { Distinction, Mark }
 import ./turn { Answer }
