@@ -1,20 +1,12 @@
-// Plays a day with the person at the terminal.
+// The loops that play a day. Their claims tie what's typed to what's done, and to what's shown.
 import io
 import ./briefing
 import ./challenge { Challenge }
-import ./command { Command, Prompt }
+import ./command { Prompt }
 import ./day { Day }
-import ./demands
-import ./grammar { Distinction, Mark, Sentence }
 import ./keyboard { read_choice }
-import ./page
-import ./script
-import ./speech
-import ./story { Awkwardness, Intent, Line }
-import ./turn { Answer, Exchange, Turn }
-import ./wording
-
-const complaint = "That isn't one of the choices. Everyone waits."
+import ./screen
+import ./turn { Answer, Turn }
 
 // Plays the day as far as it gets. If the input fails, the day keeps what was delivered before
 // that.
@@ -23,7 +15,7 @@ pub fn run(edit today: Day, edit input: io.Reader) {
 
   // What the listeners are shown to hear, and what the day records, is the player's translation
   // or their correction of it.
-  claim before show_delivery(heard) {
+  claim before screen.show_delivery(heard) {
     (last Turn.finish returned exchange and exchange.heard == heard)
       or (last Day.answer(_, :correct) returned corrected and corrected.heard == heard)
   }
@@ -34,7 +26,7 @@ pub fn run(edit today: Day, edit input: io.Reader) {
 
   // Every translation is both shown and recorded, and none is forgotten, however the day ends.
   claim after Turn.finish(_) returned exchange {
-    show_delivery(exchange.heard) called and Day.record(_, exchange) called
+    screen.show_delivery(exchange.heard) called and Day.record(_, exchange) called
   }
 
   claim today.exchanges.size == old today.exchanges.size + Day.record.calls.size
@@ -59,12 +51,12 @@ pub fn run(edit today: Day, edit input: io.Reader) {
     invariant today.open_challenge() is none
 
     var turn = Turn(today.number, line)
-    show_scene_opened_by(line)
-    show_remark(turn)
+    screen.show_scene_opened_by(line)
+    screen.show_remark(turn)
     if not fill_gaps(today, edit turn, edit input) { break }
 
     exchange = turn.finish()
-    show_delivery(exchange.heard)
+    screen.show_delivery(exchange.heard)
 
     // It's recorded before any challenge, so that it stands if the day ends there.
     today.record(exchange)
@@ -107,17 +99,17 @@ fn fill_gaps(today: Day, edit turn: Turn, edit input: io.Reader) -> Bool {
   claim before Turn.reuse(_, marks) {
     last read_choice returned some(:same)
       and is_choice_unused()
-      and last show_gap(_, _, offered) returned _
+      and last screen.show_gap(_, _, offered) returned _
       and offered is some(shown)
       and shown == marks
   }
 
   // The menu is given the day's offer, and the prompt names and accepts just what the menu has.
-  claim before show_gap(filling, _, offered) { offered == today.reusable_marks(filling) }
+  claim before screen.show_gap(filling, _, offered) { offered == today.reusable_marks(filling) }
   claim before read_choice(_, prompt) {
-    last show_prompt(shown) returned _
+    last screen.show_prompt(shown) returned _
       and shown == prompt
-      and last show_gap(_, gap, offered) returned _
+      and last screen.show_gap(_, gap, offered) returned _
       and prompt == :gap(gap, offered is not none)
   }
 
@@ -131,7 +123,7 @@ fn fill_gaps(today: Day, edit turn: Turn, edit input: io.Reader) -> Bool {
   claim if succeeds and not result { last read_choice returned some(:quit) }
 
   // The answer that's shown for a question is the one that the speaker has just given.
-  claim before show_question(_, gap, intent) {
+  claim before screen.show_question(_, gap, intent) {
     last Turn.ask(_, gap) returned answer and answer == intent
   }
 
@@ -139,27 +131,27 @@ fn fill_gaps(today: Day, edit turn: Turn, edit input: io.Reader) -> Bool {
   while turn.draft.next_gap() is some(gap) {
     // After a slip, the menu that's on the screen is still the right one.
     invariant needs_menu
-      or last show_gap(_, shown_gap, offered) returned _
+      or last screen.show_gap(_, shown_gap, offered) returned _
         and turn.draft.next_gap() == shown_gap
         and offered == today.reusable_marks(turn)
 
     reusable = today.reusable_marks(turn)
     prompt = Prompt.gap(gap, reusable is not none)
-    if needs_menu { show_gap(turn, gap, reusable) }
-    show_prompt(prompt)
+    if needs_menu { screen.show_gap(turn, gap, reusable) }
+    screen.show_prompt(prompt)
     choice = read_choice(edit input, prompt)
     needs_menu = choice is not none
     match choice {
       some(:supply(mark)) => turn.supply(mark)
       some(:ask) => {
         intent = turn.ask(gap)
-        show_question(turn, gap, intent)
+        screen.show_question(turn, gap, intent)
       }
       some(:same) => turn.reuse(reusable else panic("that wasn't offered"))
       some(:answer(_)) => panic("that isn't on a gap's menu")
       some(:help) => briefing.show_rules()
       some(:quit) => return false
-      none => Console.print(complaint)
+      none => screen.show_complaint()
     }
   }
 
@@ -169,7 +161,7 @@ fn fill_gaps(today: Day, edit turn: Turn, edit input: io.Reader) -> Bool {
 // Returns false if the player leaves without answering.
 fn face_challenge(edit today: Day, open: Challenge, edit input: io.Reader) -> Bool {
   proved require today.open_challenge() == open
-  claim show_challenge(old today, open) called
+  claim screen.show_challenge(old today, open) called
   claim if succeeds and result { today.open_challenge() is none }
   claim today.exchanges.size == old today.exchanges.size
 
@@ -180,17 +172,17 @@ fn face_challenge(edit today: Day, open: Challenge, edit input: io.Reader) -> Bo
 
   // The listeners hear a correction, and nothing of any other answer.
   claim after Day.answer(_, answer) returned answered {
-    if answer == :correct { show_delivery(answered.heard) called }
+    if answer == :correct { screen.show_delivery(answered.heard) called }
   }
 
-  claim before show_delivery(heard) {
+  claim before screen.show_delivery(heard) {
     last Day.answer(_, :correct) returned corrected and corrected.heard == heard
   }
 
   answer = read_answer(today, open, edit input) else return false
   answered = today.answer(answer)
-  show_answer(answered, answer)
-  if answer == :correct { show_delivery(answered.heard) }
+  screen.show_answer(answered, answer)
+  if answer == :correct { screen.show_delivery(answered.heard) }
   true
 }
 
@@ -211,158 +203,18 @@ fn read_answer(today: Day, open: Challenge, edit input: io.Reader) -> Answer? {
   }
 
   prompt = Prompt.challenge(open.can_persuade)
-  show_challenge(today, open)
+  screen.show_challenge(today, open)
   loop {
-    show_prompt(prompt)
+    screen.show_prompt(prompt)
     match read_choice(edit input, prompt) {
       some(:answer(answer)) => return answer
       some(:supply(_) | :ask | :same) => panic("that isn't on a challenge's menu")
       some(:help) => {
         briefing.show_rules()
-        show_challenge(today, open)
+        screen.show_challenge(today, open)
       }
       some(:quit) => return none
-      none => Console.print(complaint)
+      none => screen.show_complaint()
     }
-  }
-}
-
-fn show_scene_opened_by(line: Line) {
-  index = script.scene_index(line.gist)
-  scene = script.scenes[index]
-  if line != scene.opening { return }
-  page.heading("{index + 1} of {script.scenes.size}: {scene.title}")
-  page.paragraph(scene.setting)
-}
-
-fn show_remark(turn: Turn) {
-  remark = turn.remark()
-  said = turn.draft.original
-  page.paragraph(
-    "{remark.speaker.title} says to {remark.listener.title}, in {said.language.title}:"
-  )
-  show_sentence(said)
-  if said.gaps().is_empty() {
-    page.paragraph("For once, {said.language.other().title} needs nothing more from you.")
-  }
-}
-
-fn show_sentence(sentence: Sentence) {
-  page.item("    ", "\"{speech.spoken(sentence)}\"")
-  page.item("    ", sentence.gist.english)
-  for mark in sentence.marks {
-    page.item("      {speech.sound(mark)}: ", wording.meaning(mark))
-  }
-}
-
-fn show_gap(turn: Turn, gap: Distinction, reusable: List<Mark>?) {
-  proved require turn.draft.next_gap() == gap
-
-  speaker = turn.remark().speaker.title
-  page.paragraph("{turn.draft.original.language.other().title} must say {wording.question(gap)}.")
-  page.item("", turn.hint(gap) else "{speaker}'s manner gives nothing away.")
-  for at, choice in command.menu(:gap(gap, reusable is not none)) {
-    label = "  {at + 1} {choice.keyword().pad_end(8)}"
-    if choice is :supply(mark) {
-      page.item(label, wording.meaning(mark))
-    } else {
-      page.item(label, "ask {speaker}, and risk an awkward moment")
-    }
-  }
-
-  if reusable is some(marks) {
-    words = marks.map(mark => wording.keyword(mark)).join(", ")
-    page.item("    {Command.same.keyword().pad_end(8)}", "as last time: {words}")
-  }
-}
-
-fn show_prompt(prompt: Prompt) {
-  choices = command.menu(prompt) + command.unnumbered(prompt)
-  words = choices.map(choice => choice.keyword())
-  Console.print("Type {words[..words.size - 1].join(", ")} or {words[words.size - 1]}.")
-}
-
-fn show_question(turn: Turn, gap: Distinction, intent: Intent) {
-  speaker = turn.remark().speaker
-  page.paragraph("You ask {speaker.title} {wording.question(gap)}.")
-  page.item("", intent.answer)
-  page.item("", "(The {speaker.family.title} {embarrassment(intent.awkwardness)}.)")
-}
-
-fn show_delivery(heard: Sentence) {
-  proved require script.is_translation(heard)
-
-  listener = script.remark_for(heard.gist).listener
-  page.paragraph("You tell {listener.title}, in {heard.language.title}:")
-  show_sentence(heard)
-  page.paragraph(script.responses_to(heard).map(response => response.reaction).join("\n"))
-  page.item("", "(The {listener.family.title} {mood(script.warmth_of(heard))}.)")
-}
-
-fn show_challenge(today: Day, open: Challenge) {
-  exchange = open.exchange
-  speaker = exchange.remark().speaker
-  page.paragraph(demands.words(speaker, open.tenor))
-
-  fault = if open.surprise == :too_warm { "warm" } else { "cold" }
-  earned = wording.signed(script.warmth_of(exchange.first))
-  expected = wording.signed(script.warmth_of(exchange.faithful()))
-  page.item(
-    "",
-    "(The reaction was too {fault}: {earned}, where {speaker.title} expected {expected}.)",
-  )
-  for mark in exchange.first.marks {
-    meant = exchange.meant(mark.distinction)
-    if mark == meant { continue }
-    page.item(
-      "",
-      "You said {wording.quoted(mark)}, but {speaker.title} meant {wording.quoted(meant)}.",
-    )
-  }
-
-  page.paragraph("Goodwill so far: {wording.by_family(family => today.goodwill(family))}.")
-  for at, choice in command.menu(:challenge(open.can_persuade)) {
-    if choice is :answer(answer) {
-      page.item("  {at + 1} {choice.keyword().pad_end(10)}", offer(open, answer))
-    }
-  }
-}
-
-fn offer(open: Challenge, answer: Answer) -> Text {
-  speaker = open.exchange.remark().speaker
-  action = match answer {
-    :correct => "say it again as {speaker.title} meant it"
-    :bluff => "admit nothing, and let it stand"
-    :persuade => "own up, and have {speaker.title} adopt your version"
-  }
-
-  cost = open.cost(answer)
-  if cost == 0 { return "{action} (costs nothing)" }
-  "{action} (costs the {speaker.family.title} {cost})"
-}
-
-fn show_answer(exchange: Exchange, answer: Answer) {
-  speaker = exchange.remark().speaker.title
-  listener = exchange.remark().listener.title
-  page.paragraph(match answer {
-    :correct => "You beg {speaker}'s pardon, and turn back to {listener}."
-    :bluff => "You swear that it was word for word. {speaker} gives you a long look."
-    :persuade =>
-      "You own up. {speaker} takes another look at {listener}, and decides to have meant it."
-  })
-}
-
-table embarrassment(awkwardness: Awkwardness) -> Str {
-  0 => "don't mind the question"
-  1 => "wish you hadn't asked"
-  2 => "are mortified"
-}
-
-fn mood(warmth: Int) -> Str {
-  match warmth {
-    0 => "take it in their stride"
-    1 => "warm a little"
-    -1 => "cool a little"
-    else => if warmth > 0 { "are delighted" } else { "turn frosty" }
   }
 }
