@@ -109,8 +109,8 @@ fn fill_gaps(today: Day, edit turn: Turn, edit input: io.Reader) -> Bool {
   claim before read_choice(_, prompt) {
     last screen.show_prompt(shown) returned _
       and shown == prompt
-      and last screen.show_gap(_, gap, offered) returned _
-      and prompt == :gap(gap, offered is not none)
+      and last screen.show_gap(_, listed, _) returned _
+      and listed == prompt
   }
 
   // No choice is ignored, and a slip never ends the day.
@@ -131,13 +131,14 @@ fn fill_gaps(today: Day, edit turn: Turn, edit input: io.Reader) -> Bool {
   while turn.draft.next_gap() is some(gap) {
     // After a slip, the menu that's on the screen is still the right one.
     invariant needs_menu
-      or last screen.show_gap(_, shown_gap, offered) returned _
-        and turn.draft.next_gap() == shown_gap
+      or last screen.show_gap(_, listed, offered) returned _
+        and turn.draft.next_gap() is some(next)
+        and listed == :gap(next, offered is not none)
         and offered == today.reusable_marks(turn)
 
     reusable = today.reusable_marks(turn)
     prompt = Prompt.gap(gap, reusable is not none)
-    if needs_menu { screen.show_gap(turn, gap, reusable) }
+    if needs_menu { screen.show_gap(turn, prompt, reusable) }
     screen.show_prompt(prompt)
     choice = read_choice(edit input, prompt)
     needs_menu = choice is not none
@@ -161,7 +162,7 @@ fn fill_gaps(today: Day, edit turn: Turn, edit input: io.Reader) -> Bool {
 // Returns false if the player leaves without answering.
 fn face_challenge(edit today: Day, open: Challenge, edit input: io.Reader) -> Bool {
   proved require today.open_challenge() == open
-  claim screen.show_challenge(old today, open) called
+  claim screen.show_challenge(old today, open, _) called
   claim if succeeds and result { today.open_challenge() is none }
   claim today.exchanges.size == old today.exchanges.size
 
@@ -203,7 +204,7 @@ fn read_answer(today: Day, open: Challenge, edit input: io.Reader) -> Answer? {
   }
 
   prompt = Prompt.challenge(open.can_persuade)
-  screen.show_challenge(today, open)
+  screen.show_challenge(today, open, prompt)
   loop {
     screen.show_prompt(prompt)
     match read_choice(edit input, prompt) {
@@ -211,7 +212,7 @@ fn read_answer(today: Day, open: Challenge, edit input: io.Reader) -> Answer? {
       some(:supply(_) | :ask | :same) => panic("that isn't on a challenge's menu")
       some(:help) => {
         briefing.show_rules()
-        screen.show_challenge(today, open)
+        screen.show_challenge(today, open, prompt)
       }
       some(:quit) => return none
       none => screen.show_complaint()

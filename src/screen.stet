@@ -39,25 +39,32 @@ fn show_sentence(sentence: Sentence) {
   }
 }
 
-pub fn show_gap(turn: Turn, gap: Distinction, reusable: List<Mark>?) {
-  proved require turn.draft.next_gap() == gap
+pub fn show_gap(turn: Turn, prompt: Prompt, reusable: List<Mark>?) {
+  proved require turn.draft.next_gap() is some(next) and prompt == :gap(next, reusable is not none)
 
+  :gap(gap, _) = prompt else panic("that isn't a gap's prompt")
   speaker = turn.remark().speaker.title
   page.paragraph("{turn.draft.original.language.other().title} must say {wording.question(gap)}.")
   page.item("", turn.hint(gap) else "{speaker}'s manner gives nothing away.")
-  for at, choice in command.menu(:gap(gap, reusable is not none)) {
-    label = "  {at + 1} {choice.keyword().pad_end(8)}"
+  for choice in command.menu(prompt) {
     if choice is :supply(mark) {
-      page.item(label, wording.meaning(mark))
+      show_choice(prompt, choice, wording.meaning(mark))
     } else {
-      page.item(label, "ask {speaker}, and risk an awkward moment")
+      show_choice(prompt, choice, "ask {speaker}, and risk an awkward moment")
     }
   }
 
   if reusable is some(marks) {
     words = marks.map(mark => wording.keyword(mark)).join(", ")
-    page.item("    {Command.same.keyword().pad_end(8)}", "as last time: {words}")
+    show_choice(prompt, :same, "as last time: {words}")
   }
+}
+
+// One row of a menu, with the number that the prompt takes for it, if it has one.
+fn show_choice(prompt: Prompt, choice: Command, description: Str) {
+  number = command.menu(prompt).find(choice).map(at => "{at + 1}") else " "
+  width = if prompt is :gap(_, _) { 8 } else { 10 }
+  page.item("  {number} {choice.keyword().pad_end(width)}", description)
 }
 
 pub fn show_prompt(prompt: Prompt) {
@@ -87,7 +94,9 @@ pub fn show_delivery(heard: Sentence) {
   page.item("", "(The {listener.family.title} {mood(script.warmth_of(heard))}.)")
 }
 
-pub fn show_challenge(today: Day, open: Challenge) {
+pub fn show_challenge(today: Day, open: Challenge, prompt: Prompt) {
+  proved require prompt == :challenge(open.can_persuade)
+
   exchange = open.exchange
   speaker = exchange.remark().speaker
   page.paragraph(demands.words(speaker, open.tenor))
@@ -109,10 +118,8 @@ pub fn show_challenge(today: Day, open: Challenge) {
   }
 
   page.paragraph("Goodwill so far: {wording.by_family(family => today.goodwill(family))}.")
-  for at, choice in command.menu(:challenge(open.can_persuade)) {
-    if choice is :answer(answer) {
-      page.item("  {at + 1} {choice.keyword().pad_end(10)}", offer(open, answer))
-    }
+  for choice in command.menu(prompt) {
+    if choice is :answer(answer) { show_choice(prompt, choice, offer(open, answer)) }
   }
 }
 
