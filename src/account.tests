@@ -32,7 +32,7 @@ test "only the speaker's family tells of a challenge, and differently for each a
   // On day 7, Hedda's "we" is narrow, and the wide one goes down too well.
   var challenged = Day(7)
   deliver(edit challenged, [:heard])
-  deliver(edit challenged, [:level, :inclusive])
+  deliver(edit challenged, [:level, :wide])
 
   var told = Set.of([paragraphs(challenged, :dorvik)])
   for answer in Answer.all {

@@ -2,7 +2,6 @@
 import unicode
 import ./grammar { Distinction, Mark }
 import ./turn { Answer }
-import ./wording
 
 pub type Command = supply(Mark) | ask | same | answer(Answer) | help | quit
 
@@ -27,7 +26,7 @@ pub fn unnumbered(prompt: Prompt) -> List<Command> {
 
 pub fn Command.keyword(self) -> Str {
   match self {
-    :supply(mark) => wording.keyword(mark)
+    :supply(mark) => mark.name
     :ask => "ask"
     :same => "same"
     :answer(answer) => answer.name
@@ -46,8 +45,7 @@ pub fn parse(typed: [u8], prompt: Prompt) -> Command? {
   // Each choice is picked by its word or its number, and by nothing else.
   claim if prompt is :gap(gap, _) {
     every at, mark in gap.marks() {
-      (result == :supply(mark))
-        == (reads_as(typed, wording.keyword(mark)) or reads_as(typed, "{at + 1}"))
+      (result == :supply(mark)) == (reads_as(typed, mark.name) or reads_as(typed, "{at + 1}"))
     }
   }
 

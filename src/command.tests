@@ -1,5 +1,5 @@
 expect parse("seen", :gap(:evidence, false)) == :supply(:seen)
-expect parse("  Narrow\t", :gap(:clusivity, false)) == :supply(:exclusive)
+expect parse("  Narrow\t", :gap(:clusivity, false)) == :supply(:narrow)
 expect parse("3", :gap(:rank, false)) == :supply(:down)
 expect parse("3", :gap(:evidence, false)) == :ask
 expect parse("QUIT", :gap(:rank, false)) == :quit

@@ -24,8 +24,8 @@ test "a mark that was withdrawn or adopted isn't counted as unmeant" {
   // On day 7, the flatterer gets both marks of Hedda's reply wrong.
   (answer, origins) = each(
     (Answer.correct, [Origin.corrected, :corrected]),
-    (Answer.bluff, [Origin.unmeant(:level), :unmeant(:exclusive)]),
-    (Answer.persuade, [Origin.adopted(:level), :adopted(:exclusive)]),
+    (Answer.bluff, [Origin.unmeant(:level), :unmeant(:narrow)]),
+    (Answer.persuade, [Origin.adopted(:level), :adopted(:narrow)]),
   )
 
   exchange = Player.flatterer.play(7, answer).exchanges[1]

@@ -16,15 +16,16 @@ pub fn Language.other(self) -> Language {
 // A question that a language's grammar may force. Clusivity is whether "we" includes the listener.
 pub type Distinction = evidence | rank | clusivity
 
-// An answer to one of those questions. A rank is the way that the speaker faces the listener.
+// An answer to one of those questions, named by the word that the player types for it. A rank is
+// the way that the speaker faces the listener.
 pub table Mark | distinction: Distinction {
   seen         | :evidence
   heard        | :evidence
   up           | :rank
   level        | :rank
   down         | :rank
-  inclusive    | :clusivity
-  exclusive    | :clusivity
+  wide         | :clusivity
+  narrow       | :clusivity
 }
 
 pub fn Distinction.marks(self) -> List<Mark> { Mark.all.filter(mark => mark.distinction == self) }
@@ -63,7 +64,7 @@ pub proof fn nothing_is_left_open(sentence: Sentence) {
     == if sentence.language == :keldic and sentence.gist.is_fact { 1 } else { 0 }
   claim sentence.marks.count(mark => mark is :up | :level | :down)
     == if sentence.language == :oluan { 1 } else { 0 }
-  claim sentence.marks.count(mark => mark is :inclusive | :exclusive)
+  claim sentence.marks.count(mark => mark is :wide | :narrow)
     == if sentence.language == :oluan and sentence.gist.has_we() { 1 } else { 0 }
 }
 

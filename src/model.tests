@@ -20,13 +20,13 @@ pub fn paragraphs(shown: Str) -> List<Text> {
 data Label { word: Str, sound: Str, meaning: Str }
 
 table label(mark: Mark) -> Label {
-  :seen      => Label { word: "seen", sound: "-ak", meaning: "seen first-hand" }
-  :heard     => Label { word: "heard", sound: "-isk", meaning: "only heard from others" }
-  :up        => Label { word: "up", sound: "sai", meaning: "speaking up, to a superior" }
-  :level     => Label { word: "level", sound: "ho", meaning: "speaking level, to an equal" }
-  :down      => Label { word: "down", sound: "ni", meaning: "speaking down, to a junior" }
-  :inclusive => Label { word: "wide", sound: "taloa", meaning: `"we" with the listener` }
-  :exclusive => Label { word: "narrow", sound: "mimo", meaning: `"we" without the listener` }
+  :seen   => Label { word: "seen", sound: "-ak", meaning: "seen first-hand" }
+  :heard  => Label { word: "heard", sound: "-isk", meaning: "only heard from others" }
+  :up     => Label { word: "up", sound: "sai", meaning: "speaking up, to a superior" }
+  :level  => Label { word: "level", sound: "ho", meaning: "speaking level, to an equal" }
+  :down   => Label { word: "down", sound: "ni", meaning: "speaking down, to a junior" }
+  :wide   => Label { word: "wide", sound: "taloa", meaning: `"we" with the listener` }
+  :narrow => Label { word: "narrow", sound: "mimo", meaning: `"we" without the listener` }
 }
 
 table question(gap: Distinction) -> Str {

@@ -8,7 +8,7 @@ import ./turn { Answer, Turn }
 
 // A mind reader supplies what was meant, a flatterer what pleases most, and a wrecker what pleases
 // least. A pedant asks every time, and a dozer takes the first choice. A matchmaker is faithful,
-// except that every "we" is inclusive.
+// except that every "we" is wide.
 pub type Player = mind_reader | flatterer | wrecker | pedant | dozer | matchmaker
 
 fn warmth(turn: Turn, mark: Mark) -> Int { turn.remark().reading(mark).if_heard.warmth }
@@ -22,7 +22,7 @@ fn Player.choice(self, turn: Turn, gap: Distinction) -> Mark? {
     :wrecker => gap.marks().min_by(mark => warmth(turn, mark))
     :pedant => none
     :dozer => gap.marks()[0]
-    :matchmaker => if gap == :clusivity { Mark.inclusive } else { meant }
+    :matchmaker => if gap == :clusivity { Mark.wide } else { meant }
   }
 }
 

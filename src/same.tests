@@ -29,14 +29,14 @@ test "marks can be reused at a first gap, from the last translation into that la
   expect today.reusable_marks(next_turn(today)) is none
   deliver(edit today, [:heard])
   expect today.reusable_marks(next_turn(today)) is none
-  deliver(edit today, [:up, :exclusive])
+  deliver(edit today, [:up, :narrow])
 
   var turn = next_turn(today)
-  expect today.reusable_marks(turn) is some([:up, :exclusive])
+  expect today.reusable_marks(turn) is some([:up, :narrow])
   turn.supply(:up)
   expect today.reusable_marks(turn) is none
 
-  deliver(edit today, [:up, :exclusive])
+  deliver(edit today, [:up, :narrow])
   expect today.reusable_marks(next_turn(today)) is some([:heard])
 }
 
@@ -82,8 +82,8 @@ test "same delivers a remark with the last marks, and no more prompts" with scen
 test "a \"we\" is only reused if both sentences have one" {
   var today = Day(7)
   deliver(edit today, [:heard])
-  deliver(edit today, [:level, :exclusive])
-  deliver(edit today, [:up, :exclusive])
+  deliver(edit today, [:level, :narrow])
+  deliver(edit today, [:up, :narrow])
   deliver(edit today, [:heard])
   deliver(edit today, [:seen])
   expect today.next_line()?.gist == :owed_cake
@@ -108,9 +108,9 @@ test "same leaves out a spare \"we\", and prompts for a missing one" with scenar
 test "it's the corrected marks that can be reused" {
   var today = Day(7)
   deliver(edit today, [:heard])
-  deliver(edit today, [:up, :inclusive])
+  deliver(edit today, [:up, :wide])
   _ = today.answer(:correct)
-  expect today.reusable_marks(next_turn(today)) is some([:level, :exclusive])
+  expect today.reusable_marks(next_turn(today)) is some([:level, :narrow])
 }
 
 // Sentence 3 of day 7, from what was said on, if it's translated with "level" and "narrow".

@@ -76,7 +76,7 @@ test "Hedda's reply depends on how she hears of the soup" {
 
 test "a reaction to a we names the kind that was heard" {
   for reading in Gist.all.flat_map(gist => remark_for(gist).readings) {
-    expect reading.if_heard.reaction.contains(`the wide "we"`) == (reading.mark == :inclusive)
-    expect reading.if_heard.reaction.contains(`the narrow "we"`) == (reading.mark == :exclusive)
+    expect reading.if_heard.reaction.contains(`the wide "we"`) == (reading.mark == :wide)
+    expect reading.if_heard.reaction.contains(`the narrow "we"`) == (reading.mark == :narrow)
   }
 }

@@ -4,13 +4,13 @@ import ./phrasebook { Word }
 
 // How a mark sounds in the language that has it.
 pub table sound(mark: Mark) -> Str {
-  :seen      => "-ak"
-  :heard     => "-isk"
-  :up        => "sai"
-  :level     => "ho"
-  :down      => "ni"
-  :inclusive => "taloa"
-  :exclusive => "mimo"
+  :seen   => "-ak"
+  :heard  => "-isk"
+  :up     => "sai"
+  :level  => "ho"
+  :down   => "ni"
+  :wide   => "taloa"
+  :narrow => "mimo"
 }
 
 pub fn spoken(sentence: Sentence) -> Text {
@@ -55,5 +55,5 @@ fn oluan_word(word: Word, sentence: Sentence) -> Text {
   proved require word != :we or sentence.gist.has_we()
 
   if word != :we { return word.oluan }
-  sound(sentence.mark(:clusivity) else panic("every Oluan we is inclusive or exclusive"))
+  sound(sentence.mark(:clusivity) else panic("every Oluan we is wide or narrow"))
 }

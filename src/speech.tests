@@ -9,8 +9,8 @@ expect say(:keldic, :good_soup, [:seen]) == "Durn skelda gorm brusk murd-ak."
 expect say(:keldic, :long_wait, [:heard]) == "Vesk tek jarn hald-isk."
 expect say(:keldic, :go_home, []) == "Vesk torv strem."
 expect say(:oluan, :good_soup, [:down]) == "Ni pumo liwa eo suleo meli."
-expect say(:oluan, :long_wait, [:up, :inclusive]) == "Sai tamei taloa ailo ine."
-expect say(:oluan, :go_home, [:level, :exclusive]) == "Ho wela mimo omale."
+expect say(:oluan, :long_wait, [:up, :wide]) == "Sai tamei taloa ailo ine."
+expect say(:oluan, :go_home, [:level, :narrow]) == "Ho wela mimo omale."
 
 test "sentences that differ in any way sound different" {
   var markings: List<List<Mark>> = [[]]

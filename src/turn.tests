@@ -3,19 +3,19 @@ import ./steps { long_wait }
 test "what the player supplies is heard, whatever was meant" (day: DayNumber) {
   var turn = Turn(day, long_wait)
   turn.supply(:down)
-  turn.supply(:inclusive)
+  turn.supply(:wide)
   exchange = turn.finish()
   expect exchange.said.marks == [:seen]
-  expect exchange.heard.marks == [:down, :inclusive]
+  expect exchange.heard.marks == [:down, :wide]
   expect exchange.asked.is_empty()
 }
 
 test "a question fills just its own gap, with what was meant" (day: DayNumber) {
   var turn = Turn(day, long_wait)
   intent = turn.ask(:rank)
-  turn.supply(:exclusive)
+  turn.supply(:narrow)
   exchange = turn.finish()
-  expect exchange.heard.marks == [exchange.meant(:rank), :exclusive]
+  expect exchange.heard.marks == [exchange.meant(:rank), :narrow]
   expect exchange.asked == [:rank]
   expect exchange.intent(:rank) == intent
 }

@@ -2,27 +2,16 @@
 import ./grammar { Distinction, Mark }
 import ./story { Family }
 
-// The word that the player types for a mark.
-pub table keyword(mark: Mark) -> Str {
-  :seen      => "seen"
-  :heard     => "heard"
-  :up        => "up"
-  :level     => "level"
-  :down      => "down"
-  :inclusive => "wide"
-  :exclusive => "narrow"
-}
-
-pub fn quoted(mark: Mark) -> Text { "\"{keyword(mark)}\"" }
+pub fn quoted(mark: Mark) -> Text { "\"{mark.name}\"" }
 
 pub table meaning(mark: Mark) -> Str {
-  :seen      => "seen first-hand"
-  :heard     => "only heard from others"
-  :up        => "speaking up, to a superior"
-  :level     => "speaking level, to an equal"
-  :down      => "speaking down, to a junior"
-  :inclusive => `"we" with the listener`
-  :exclusive => `"we" without the listener`
+  :seen   => "seen first-hand"
+  :heard  => "only heard from others"
+  :up     => "speaking up, to a superior"
+  :level  => "speaking level, to an equal"
+  :down   => "speaking down, to a junior"
+  :wide   => `"we" with the listener`
+  :narrow => `"we" without the listener`
 }
 
 pub table question(gap: Distinction) -> Str {

@@ -157,7 +157,7 @@ const long_wait = Remark {
       },
     },
     Reading {
-      mark: :inclusive,
+      mark: :wide,
       if_meant: Intent {
         hint: "Hedda draws a circle in the air that takes in both families.",
         answer: `"All of us, of course. They have a calendar too, I suppose."`,
@@ -171,7 +171,7 @@ const long_wait = Remark {
       },
     },
     Reading {
-      mark: :exclusive,
+      mark: :narrow,
       if_meant: Intent {
         hint: "Hedda glances at the arrivals board, and then at her parking ticket.",
         answer: `"We three. Since six this morning. I was trying not to make a point of it."`,

@@ -61,7 +61,7 @@ const wedding_bill = Remark {
       },
     },
     Reading {
-      mark: :inclusive,
+      mark: :wide,
       if_meant: Intent {
         hint: "Hedda has ruled a line down the exact middle of the page.",
         answer: `"Halves, obviously. Now you have made it sound like haggling."`,
@@ -80,7 +80,7 @@ const wedding_bill = Remark {
       },
     },
     Reading {
-      mark: :exclusive,
+      mark: :narrow,
       if_meant: Intent {
         hint: "Hedda pats a savings book labeled RUNA, WEDDING OF, in faded ink.",
         answer: `"We Dorviks. I opened the account on the day that she was born."`,

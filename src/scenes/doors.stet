@@ -61,7 +61,7 @@ const difficult_family = Remark {
       },
     },
     Reading {
-      mark: :inclusive,
+      mark: :wide,
       if_meant: Intent {
         hint: "Osk counts heads, gets eight, and seems content with the total.",
         answer: `"Have you been listening today? The whole lot of us."`,
@@ -74,13 +74,13 @@ const difficult_family = Remark {
         memory: "He counted us all as one family, and was the first to say so.",
         reply: Line {
           gist: :go_home,
-          marks: [:level, :inclusive],
+          marks: [:level, :wide],
           memory: `So Ioma said "Let us go home" with the wide we, as an equal. Pelo wept.`,
         },
       },
     },
     Reading {
-      mark: :exclusive,
+      mark: :narrow,
       if_meant: Intent {
         hint: "Osk points his stick at Hedda, at Bram and at himself, and shrugs.",
         answer: `"We Dorviks. It was an apology. Must I make it twice?"`,
@@ -93,7 +93,7 @@ const difficult_family = Remark {
         memory: "He meant his own, and we understood that we were not in it.",
         reply: Line {
           gist: :go_home,
-          marks: [:up, :exclusive],
+          marks: [:up, :narrow],
           memory: "So Ioma formally begged leave for us to go home, to our own island.",
         },
       },

@@ -61,7 +61,7 @@ const carry_trunk = Remark {
       },
     },
     Reading {
-      mark: :inclusive,
+      mark: :wide,
       if_meant: Intent {
         hint: "Bram has taken one end, and left the other pointing at Pelo.",
         answer: `"Him and me. It has two handles, hasn't it?"`,
@@ -80,7 +80,7 @@ const carry_trunk = Remark {
       },
     },
     Reading {
-      mark: :exclusive,
+      mark: :narrow,
       if_meant: Intent {
         hint: "Bram waves Hedda and Osk toward the other handle.",
         answer: `"Just us. Look at the state of him, he's green." Hedda hisses at him to hush.`,

@@ -107,7 +107,7 @@ const lost_child = Remark {
       },
     },
     Reading {
-      mark: :inclusive,
+      mark: :wide,
       if_meant: Intent {
         hint: "Bram has noticed that she is holding a photograph of Teo, aged six.",
         answer: `"Her too. Next door or over the sea, they don't come back the same."`,
@@ -121,7 +121,7 @@ const lost_child = Remark {
       },
     },
     Reading {
-      mark: :exclusive,
+      mark: :narrow,
       if_meant: Intent {
         hint: "Bram looks at Hedda, who has bought Runa's favorite biscuits out of habit.",
         answer: `"Hedda and me. THEY are gaining one." His voice cracks on it.`,
