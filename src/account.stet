@@ -12,7 +12,9 @@ pub fn paragraphs(today: Day, family: Family) -> List<Text> {
   if today.exchanges.is_empty() { return ["We stood and smiled, and understood nothing."] }
 
   var told = List<Text>()
-  for scene in today.exchanges.chunks_by(exchange => script.scene_index(exchange.heard.gist)) {
+  for scene in today.exchanges.chunks_by(
+    exchange => script.scene_index(exchange.translation.gist)
+  ) {
     told.push(scene.flat_map(exchange => sentences(exchange, family)).join(" "))
   }
 
@@ -21,7 +23,7 @@ pub fn paragraphs(today: Day, family: Family) -> List<Text> {
 
 fn sentences(exchange: Exchange, family: Family) -> List<Text> {
   // Questions and challenges are in the speaker's language, so the listeners learn nothing of them.
-  claim if family.language == exchange.heard.language {
+  claim if family.language == exchange.translation.language {
     result == day.memories_of(exchange, family)
   }
 

@@ -39,10 +39,10 @@ test "hearsay warms the Dorviks, except just where the rules warn that it won't"
   gist = each(Gist.all)
   for reading in script.remark_for(gist).readings.filter(reading => reading.mark == :heard) {
     if warning_about(gist) is some(warning) {
-      expect reading.if_heard.warmth < 0
+      expect reading.if_delivered.warmth < 0
       expect rules.replace("\n", " ").contains(warning)
     } else {
-      expect reading.if_heard.warmth > 0
+      expect reading.if_delivered.warmth > 0
     }
   }
 }

@@ -64,7 +64,7 @@ pub fn Challenge.of(exchange: Exchange, earlier: [Exchange]) -> Challenge? {
   }
 
   // The demand is never at odds with the reaction that the player has just been shown.
-  spec warmth = script.scripted_warmth(exchange.heard)
+  spec warmth = script.scripted_warmth(exchange.translation)
   claim if result?.tenor == :pleased { warmth > 0 }
   claim if result?.tenor == :offended { warmth < 0 }
 

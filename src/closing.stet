@@ -41,7 +41,7 @@ fn show_changes(number: Int, exchange: Exchange) {
   )
   page.item("   Said:   ", speech.spoken(exchange.said))
   if exchange.answer == :correct { page.item("   First:  ", speech.spoken(exchange.first)) }
-  page.item("   Became: ", speech.spoken(exchange.heard))
+  page.item("   Became: ", speech.spoken(exchange.translation))
   show_list("   Lost:   ", comparison.lost(exchange).map(mark => describe(mark)))
   show_list(
     "   Added:  ",

@@ -6,27 +6,35 @@ import ./turn { Exchange }
 pub fn lost(exchange: Exchange) -> List<Mark> {
   claim every mark: Mark {
     result.count(listed => listed == mark)
-      == if exchange.said.marks.has(mark) and not exchange.heard.marks.has(mark) { 1 } else { 0 }
+      == if exchange.said.marks.has(mark) and not exchange.translation.marks.has(mark) {
+        1
+      } else {
+        0
+      }
   }
 
   // The languages share no distinction, so nothing that the speaker marked may go unreported.
   claim every mark in exchange.said.marks { result.has(mark) }
   claim result.size <= 2
 
-  marks_only_in(exchange.said, exchange.heard)
+  marks_only_in(exchange.said, exchange.translation)
 }
 
 pub fn added(exchange: Exchange) -> List<Mark> {
   claim every mark: Mark {
     result.count(listed => listed == mark)
-      == if exchange.heard.marks.has(mark) and not exchange.said.marks.has(mark) { 1 } else { 0 }
+      == if exchange.translation.marks.has(mark) and not exchange.said.marks.has(mark) {
+        1
+      } else {
+        0
+      }
   }
 
   // Nothing that the interpreter filled in may pass for the speaker's own words.
-  claim every mark in exchange.heard.marks { result.has(mark) }
-  claim result == exchange.heard.marks and result.size <= 2
+  claim every mark in exchange.translation.marks { result.has(mark) }
+  claim result == exchange.translation.marks and result.size <= 2
 
-  marks_only_in(exchange.heard, exchange.said)
+  marks_only_in(exchange.translation, exchange.said)
 }
 
 fn marks_only_in(sentence: Sentence, other: Sentence) -> List<Mark> {
@@ -51,12 +59,12 @@ pub fn origin(exchange: Exchange, mark: Mark) -> Origin {
   claim if result is :unmeant(named) | :adopted(named) { named == really_meant(exchange, mark) }
 
   // A player who asked is never blamed for the answer.
-  claim if exchange.heard.marks.has(mark) {
+  claim if exchange.translation.marks.has(mark) {
     (result is :asked) == exchange.asked.has(mark.distinction)
   }
 
   // A correction is only credited with the marks that it changed.
-  claim if exchange.heard.marks.has(mark) {
+  claim if exchange.translation.marks.has(mark) {
     (result is :corrected) == (exchange.answer == :correct and not exchange.first.marks.has(mark))
   }
 
@@ -71,7 +79,7 @@ pub fn origin(exchange: Exchange, mark: Mark) -> Origin {
 
 pub fn count_unmeant(exchanges: [Exchange]) -> Int {
   claim result == exchanges.sum(
-    exchange => exchange.heard.marks.count(
+    exchange => exchange.translation.marks.count(
       mark => mark != really_meant(exchange, mark) and exchange.answer != :persuade
     )
   )

@@ -60,11 +60,11 @@ fn expected_comparison(played: Str) -> List<Text> {
   var expected = List<Text>()
   for remark in played.split_text(" says to ") {
     quotes = remark.lines().filter(line => line.starts_with("    \""))
-    [said, .., heard] = quotes else continue  // Nothing was translated here.
+    [said, .., became] = quotes else continue  // Nothing was translated here.
     expected.push("Said: {said.trim().replace("\"", "")}")
     if quotes is [_, first, _] { expected.push("First: {first.trim().replace("\"", "")}") }
-    expected.push("Became: {heard.trim().replace("\"", "")}")
-    for (label, from, other) in [("Lost:", said, heard), ("Added:", heard, said)] {
+    expected.push("Became: {became.trim().replace("\"", "")}")
+    for (label, from, other) in [("Lost:", said, became), ("Added:", became, said)] {
       changes = sounds_in(from).filter(sound => not sounds_in(other).has(sound))
       if changes.is_empty() { expected.push("{label} nothing") }
       for sound in changes { expected.push("{label} {sound}") }

@@ -11,7 +11,7 @@ pub type Day { pub readonly number: DayNumber, pub readonly exchanges: List<Exch
   claim if @exchanges.size > 0 { @exchanges[0].line == script.first_line() }
   // Each remark follows from the translation before it, and from nothing else.
   claim every at in 1..@exchanges.size {
-    script.line_after(@exchanges[at - 1].heard) == @exchanges[at].line
+    script.line_after(@exchanges[at - 1].translation) == @exchanges[at].line
   }
   // A day is no longer than the phrasebook.
   claim if @exchanges.last() is some(last) { @exchanges.size <= Int(last.line.gist) + 1 }
@@ -46,12 +46,12 @@ pub fn Day.next_line(self) -> Line? {
   claim if result is some(line) { script.is_grammatical(line) }
 
   last = @exchanges.last() else return script.first_line()
-  script.line_after(last.heard)
+  script.line_after(last.translation)
 }
 
 spec fn Day.is_last_into(self, language: Language, at: Int) -> Bool {
-  @exchanges.get(at)?.heard.language == language and every later, exchange in @exchanges {
-    if later > at { exchange.heard.language != language }
+  @exchanges.get(at)?.translation.language == language and every later, exchange in @exchanges {
+    if later > at { exchange.translation.language != language }
   }
 }
 
@@ -64,12 +64,12 @@ pub fn Day.reusable_marks(self, turn: Turn) -> List<Mark>? {
   spec language = turn.remark().listener.family.language
   claim (result is not none)
     == (turn.draft.marks.is_empty()
-      and @exchanges.any(exchange => exchange.heard.language == language))
+      and @exchanges.any(exchange => exchange.translation.language == language))
 
   spec gaps = turn.draft.original.gaps()
   claim every at, exchange in @exchanges {
     if result is some(marks) and @is_last_into(language, at) {
-      marks == exchange.heard.marks.filter(mark => gaps.has(mark.distinction))
+      marks == exchange.translation.marks.filter(mark => gaps.has(mark.distinction))
     }
   }
 
@@ -80,8 +80,9 @@ pub fn Day.reusable_marks(self, turn: Turn) -> List<Mark>? {
 
   if not turn.draft.marks.is_empty() { return none }
   said = turn.draft.original
-  last = try @exchanges.last_where(exchange => exchange.heard.language == said.language.other())
-  said.gaps().filter_map(gap => last.heard.mark(gap))
+  last =
+    try @exchanges.last_where(exchange => exchange.translation.language == said.language.other())
+  said.gaps().filter_map(gap => last.translation.mark(gap))
 }
 
 pub fn Day.record(edit self, exchange: Exchange) {
@@ -133,7 +134,7 @@ pub fn goodwill_from(exchange: Exchange, family: Family) -> Int {
   claim -4 - exchange.answer_cost <= result <= 4
   claim result
     == if family == exchange.remark().listener.family {
-      script.scripted_warmth(exchange.heard)
+      script.scripted_warmth(exchange.translation)
     } else {
       0 - scripted_cost(exchange) - exchange.answer_cost
     }
@@ -143,7 +144,10 @@ pub fn goodwill_from(exchange: Exchange, family: Family) -> Int {
     -2 * exchange.asked.size <= result + exchange.answer_cost <= 0
   }
 
-  if family.language == exchange.heard.language { return script.warmth_of(exchange.heard) }
+  if family.language == exchange.translation.language {
+    return script.warmth_of(exchange.translation)
+  }
+
   0 - cost_of_questions(exchange) - exchange.answer_cost
 }
 
@@ -159,20 +163,23 @@ pub fn memories_of(exchange: Exchange, family: Family) -> List<Text> {
   claim never panics
   claim terminates
 
-  if family.language == exchange.heard.language { return memories_of_hearing(exchange.heard) }
+  if family.language == exchange.translation.language {
+    return memories_of_hearing(exchange.translation)
+  }
+
   [exchange.line.memory] + exchange.said.gaps().map(gap => exchange.intent(gap).memory)
 }
 
-fn memories_of_hearing(heard: Sentence) -> List<Text> {
-  proved require script.is_translation(heard)
+fn memories_of_hearing(translation: Sentence) -> List<Text> {
+  proved require script.is_translation(translation)
 
-  script.responses_to(heard).map(response => response.memory)
+  script.responses_to(translation).map(response => response.memory)
 }
 
 // The two exchanges may differ in their originals, in what was meant or asked, in what was first
 // delivered and in how a challenge was answered.
 pub proof fn only_the_translation_reaches_listeners(a: Exchange, b: Exchange, listeners: Family) {
-  require a.heard == b.heard and listeners.language == a.heard.language
+  require a.translation == b.translation and listeners.language == a.translation.language
 
   claim goodwill_from(a, listeners) == goodwill_from(b, listeners)
   claim memories_of(a, listeners) == memories_of(b, listeners)

@@ -91,7 +91,7 @@ test "a line that's too long for memory is only a slip"
   delivered = tasks.isolated(limits: tasks.Limits { memory: 4 << 20 }, () => {
     var today = Day(1), input = io.stdin()
     play.run(edit today, edit input)
-    today.exchanges.map(exchange => exchange.heard.marks)
+    today.exchanges.map(exchange => exchange.translation.marks)
   })
 
   expect delivered == [[:heard]]

@@ -78,7 +78,7 @@ test "what was delivered before the input failed is kept"
       Fs, Disk, FileInfo, FileControl = FakeDisk.new() {
   var today = Day(1), input = io.stdin()
   expect play.run(edit today, edit input) fails io.Error { .. }
-  expect today.exchanges.map(exchange => exchange.heard.marks) == [[:heard]]
+  expect today.exchanges.map(exchange => exchange.translation.marks) == [[:heard]]
 }
 
 test "a translation stands if the input fails at its challenge"
@@ -87,6 +87,6 @@ test "a translation stands if the input fails at its challenge"
   var today = Day(7), input = io.stdin()
   expect play.run(edit today, edit input) fails io.Error { .. }
   expect today.open_challenge() is not none
-  expect today.exchanges.map(exchange => exchange.heard.marks) == [[:seen]]
+  expect today.exchanges.map(exchange => exchange.translation.marks) == [[:seen]]
   expect (today.goodwill(:dorvik), today.goodwill(:amalu)) == (-1, 0)
 }

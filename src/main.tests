@@ -83,7 +83,7 @@ test "every hint, answer, reaction, demand and memory is shown just where the mo
   for remark in script.scenes.flat_map(scene => scene.remarks) {
     for reading in remark.readings {
       unseen.extend([reading.if_meant.hint, reading.if_meant.answer, reading.if_meant.memory])
-      unseen.extend([reading.if_heard.reaction, reading.if_heard.memory])
+      unseen.extend([reading.if_delivered.reaction, reading.if_delivered.memory])
     }
   }
 

@@ -70,7 +70,7 @@ const embarrassments: List<Text> = [
 ]
 
 // How one gap was filled.
-data Filling { heard: Reading, meant: Reading, was_asked: Bool }
+data Filling { chosen: Reading, meant: Reading, was_asked: Bool }
 
 type Outcome = unchallenged | unanswered | corrected | bluffed | persuaded
 
@@ -155,7 +155,7 @@ fn Game.last_time(self, remark: Remark) -> List<Mark> {
   var marks = List<Mark>()
   for delivery in @delivered {
     if tongue_of(delivery.remark.listener) == tongue_of(remark.listener) {
-      marks = delivery.fillings.map(filling => filling.heard.mark)
+      marks = delivery.fillings.map(filling => filling.chosen.mark)
     }
   }
 
@@ -167,8 +167,8 @@ fn Game.fill(edit self, remark: Remark, readings: [Reading], offered: [Mark]) ->
   secret = Secret.of(@day, remark.gist, gap)
   meant = readings.first_where(reading => reading.mark == secret.mark) else panic("no reading")
   speaker = remark.speaker.title
-  if readings.first_where(reading => @kept.has(reading.mark)) is some(heard) {
-    return Filling { heard, meant, was_asked: false }
+  if readings.first_where(reading => @kept.has(reading.mark)) is some(chosen) {
+    return Filling { chosen, meant, was_asked: false }
   }
 
   var menu = "{tongue_of(remark.listener)} must say {question(gap)}. "
@@ -191,16 +191,16 @@ fn Game.fill(edit self, remark: Remark, readings: [Reading], offered: [Mark]) ->
 
   while not @typed.is_empty() {
     word = @typed.remove(0)
-    for at, heard in readings {
-      if word == label(heard.mark).word or word == "{at + 1}" {
-        return Filling { heard, meant, was_asked: false }
+    for at, chosen in readings {
+      if word == label(chosen.mark).word or word == "{at + 1}" {
+        return Filling { chosen, meant, was_asked: false }
       }
     }
 
     if word == "ask" or word == "{readings.size + 1}" {
       feeling = "(The {family_of(remark.speaker)} {embarrassments[meant.if_meant.awkwardness]}.)"
       @shown.push("You ask {speaker} {question(gap)}. {meant.if_meant.answer} {feeling}")
-      return Filling { heard: meant, meant, was_asked: true }
+      return Filling { chosen: meant, meant, was_asked: true }
     } else if word == "same" and not offered.is_empty() {
       @kept = offered
       return @fill(remark, readings, [])
@@ -218,12 +218,12 @@ fn Game.fill(edit self, remark: Remark, readings: [Reading], offered: [Mark]) ->
 
 fn responses(remark: Remark, fillings: [Filling]) -> List<Response> {
   if remark.plain_response is some(response) { return [response] }
-  fillings.map(filling => filling.heard.if_heard)
+  fillings.map(filling => filling.chosen.if_delivered)
 }
 
 // Returns the listener's reply, if there is one.
 fn Game.deliver(edit self, remark: Remark, fillings: [Filling]) -> Line? {
-  marks = fillings.map(filling => filling.heard.mark)
+  marks = fillings.map(filling => filling.chosen.mark)
   @shown.push("You tell {remark.listener.title}, {glossed(remark.listener, remark.gist, marks)}")
 
   taken = responses(remark, fillings)
@@ -234,13 +234,13 @@ fn Game.deliver(edit self, remark: Remark, fillings: [Filling]) -> Line? {
 }
 
 fn as_meant(fillings: [Filling]) -> List<Filling> {
-  fillings.map(filling => Filling { ..filling, heard: filling.meant })
+  fillings.map(filling => Filling { ..filling, chosen: filling.meant })
 }
 
 // Returns how any challenge ended, and what that cost the speaker's family.
 fn Game.challenge(edit self, remark: Remark, fillings: [Filling]) -> (Outcome, Int) {
-  earned = fillings.sum(filling => filling.heard.if_heard.warmth)
-  hoped = fillings.sum(filling => filling.meant.if_heard.warmth)
+  earned = fillings.sum(filling => filling.chosen.if_delivered.warmth)
+  hoped = fillings.sum(filling => filling.meant.if_delivered.warmth)
   if (earned - hoped).abs() <= 1 { return (:unchallenged, 0) }
 
   speaker = remark.speaker.title
@@ -299,9 +299,9 @@ fn accusation(speaker: Person, fillings: [Filling], earned: Int, hoped: Int) -> 
   var text = "{demands.words(speaker, tenor(earned, hoped))} (The reaction was too"
   text.add(if earned > hoped { " warm:" } else { " cold:" })
   text.add(" {with_sign(earned)}, where {speaker.title} expected {with_sign(hoped)}.)")
-  for Filling { heard, meant, .. } in fillings {
-    if heard == meant { continue }
-    text.add(" You said \"{label(heard.mark).word}\",")
+  for Filling { chosen, meant, .. } in fillings {
+    if chosen == meant { continue }
+    text.add(" You said \"{label(chosen.mark).word}\",")
     text.add(" but {speaker.title} meant \"{label(meant.mark).word}\".")
   }
 
@@ -336,7 +336,7 @@ fn count_unmeant(delivered: [Delivery]) -> Int {
   delivered
     .filter(delivery => delivery.outcome != :persuaded)
     .flat_map(delivery => delivery.fillings)
-    .count(filling => filling.heard != filling.meant)
+    .count(filling => filling.chosen != filling.meant)
 }
 
 fn ending(delivered: [Delivery], is_finished: Bool) -> Text {
@@ -432,14 +432,14 @@ fn comparison(delivered: [Delivery], day: DayNumber) -> List<Text> {
 fn changes(delivery: Delivery) -> Text {
   Delivery { line, remark, first, fillings, outcome, .. } = delivery
   speaker = remark.speaker.title
-  became = spoken_by(remark.listener, line.gist, fillings.map(filling => filling.heard.mark))
+  became = spoken_by(remark.listener, line.gist, fillings.map(filling => filling.chosen.mark))
   var entries: List<Text> = [
     "{speaker} to {remark.listener.title}: {line.gist.english}",
     "Said: {spoken_by(remark.speaker, line.gist, line.marks)}",
   ]
 
   if outcome == :corrected {
-    withdrawn = spoken_by(remark.listener, line.gist, first.map(filling => filling.heard.mark))
+    withdrawn = spoken_by(remark.listener, line.gist, first.map(filling => filling.chosen.mark))
     entries.push("First: {withdrawn}")
   }
 
@@ -449,12 +449,12 @@ fn changes(delivery: Delivery) -> Text {
   }
 
   if fillings.is_empty() { entries.push("Added: nothing") }
-  for at, Filling { heard, meant, was_asked } in fillings {
+  for at, Filling { chosen, meant, was_asked } in fillings {
     source = if was_asked {
       "which you asked {speaker} for"
-    } else if heard != first[at].heard {
+    } else if chosen != first[at].chosen {
       "which you corrected"
-    } else if heard == meant {
+    } else if chosen == meant {
       "as {speaker} meant"
     } else if outcome == :persuaded {
       "which {speaker} agreed to, having meant \"{label(meant.mark).word}\""
@@ -462,7 +462,7 @@ fn changes(delivery: Delivery) -> Text {
       "but {speaker} meant \"{label(meant.mark).word}\""
     }
 
-    entries.push("Added: {label(heard.mark).meaning} ({label(heard.mark).sound}), {source}")
+    entries.push("Added: {label(chosen.mark).meaning} ({label(chosen.mark).sound}), {source}")
   }
 
   entries.push("Effect: {goodwill_of_both([delivery])}")

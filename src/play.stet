@@ -15,9 +15,9 @@ pub fn run(edit today: Day, edit input: io.Reader) {
 
   // What the listeners are shown to hear, and what the day records, is the player's translation
   // or their correction of it.
-  claim before screen.show_delivery(heard) {
-    (last Turn.finish returned exchange and exchange.heard == heard)
-      or (last Day.answer(_, :correct) returned corrected and corrected.heard == heard)
+  claim before screen.show_delivery(translation) {
+    (last Turn.finish returned exchange and exchange.translation == translation)
+      or (last Day.answer(_, :correct) returned corrected and corrected.translation == translation)
   }
 
   claim before Day.record(_, recorded) {
@@ -26,7 +26,7 @@ pub fn run(edit today: Day, edit input: io.Reader) {
 
   // Every translation is both shown and recorded, and none is forgotten, however the day ends.
   claim after Turn.finish(_) returned exchange {
-    screen.show_delivery(exchange.heard) called and Day.record(_, exchange) called
+    screen.show_delivery(exchange.translation) called and Day.record(_, exchange) called
   }
 
   claim today.exchanges.size == old today.exchanges.size + Day.record.calls.size
@@ -56,7 +56,7 @@ pub fn run(edit today: Day, edit input: io.Reader) {
     if not fill_gaps(today, edit turn, edit input) { break }
 
     exchange = turn.finish()
-    screen.show_delivery(exchange.heard)
+    screen.show_delivery(exchange.translation)
 
     // It's recorded before any challenge, so that it stands if the day ends there.
     today.record(exchange)
@@ -173,17 +173,17 @@ fn face_challenge(edit today: Day, open: Challenge, edit input: io.Reader) -> Bo
 
   // The listeners hear a correction, and nothing of any other answer.
   claim after Day.answer(_, answer) returned answered {
-    if answer == :correct { screen.show_delivery(answered.heard) called }
+    if answer == :correct { screen.show_delivery(answered.translation) called }
   }
 
-  claim before screen.show_delivery(heard) {
-    last Day.answer(_, :correct) returned corrected and corrected.heard == heard
+  claim before screen.show_delivery(translation) {
+    last Day.answer(_, :correct) returned corrected and corrected.translation == translation
   }
 
   answer = read_answer(today, open, edit input) else return false
   answered = today.answer(answer)
   screen.show_answer(answered, answer)
-  if answer == :correct { screen.show_delivery(answered.heard) }
+  if answer == :correct { screen.show_delivery(answered.translation) }
   true
 }
 

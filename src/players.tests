@@ -11,7 +11,7 @@ import ./turn { Answer, Turn }
 // except that every "we" is wide.
 pub type Player = mind_reader | flatterer | wrecker | pedant | dozer | matchmaker
 
-fn warmth(turn: Turn, mark: Mark) -> Int { turn.remark().reading(mark).if_heard.warmth }
+fn warmth(turn: Turn, mark: Mark) -> Int { turn.remark().reading(mark).if_delivered.warmth }
 
 // Returns none to ask.
 fn Player.choice(self, turn: Turn, gap: Distinction) -> Mark? {

@@ -70,14 +70,14 @@ test "bluffing or persuading changes nothing for the listeners" (number: DayNumb
   player = each(Player.flatterer, Player.wrecker, Player.dozer)
   persuaded = player.play(number, :persuade)
   expect as_listeners(persuaded) == as_listeners(player.play(number, :bluff))
-  expect persuaded.exchanges.all(exchange => exchange.heard == exchange.first)
+  expect persuaded.exchanges.all(exchange => exchange.translation == exchange.first)
 }
 
 test "a correction leaves the listeners as if it had been said at first" (number: DayNumber) {
   corrected = each(Player.flatterer, Player.wrecker).play(number, :correct)
   var direct = Day(number)
   for exchange in corrected.exchanges {
-    deliver(edit direct, exchange.heard.marks)
+    deliver(edit direct, exchange.translation.marks)
     expect direct.open_challenge() is none
   }
 
@@ -104,7 +104,7 @@ test "no reaction makes a sweeping statement that an earlier scene could make un
   var spoken_to = Set<Person>(), sweeping = List<Text>()
   for scene in scenes {
     for remark in scene.remarks.filter(remark => spoken_to.has(remark.listener)) {
-      responses = remark.readings.map(reading => reading.if_heard)
+      responses = remark.readings.map(reading => reading.if_delivered)
       for response in if remark.plain_response is some(plain) { [plain] } else { responses } {
         for sentence in response.reaction.split('.') {
           if is_sweeping(sentence) { sweeping.push(sentence.trim()) }

@@ -84,14 +84,14 @@ pub fn show_question(turn: Turn, gap: Distinction, intent: Intent) {
   page.item("", "(The {speaker.family.title} {embarrassment(intent.awkwardness)}.)")
 }
 
-pub fn show_delivery(heard: Sentence) {
-  proved require script.is_translation(heard)
+pub fn show_delivery(translation: Sentence) {
+  proved require script.is_translation(translation)
 
-  listener = script.remark_for(heard.gist).listener
-  page.paragraph("You tell {listener.title}, in {heard.language.title}:")
-  show_sentence(heard)
-  page.paragraph(script.responses_to(heard).map(response => response.reaction).join("\n"))
-  page.item("", "(The {listener.family.title} {mood(script.warmth_of(heard))}.)")
+  listener = script.remark_for(translation.gist).listener
+  page.paragraph("You tell {listener.title}, in {translation.language.title}:")
+  show_sentence(translation)
+  page.paragraph(script.responses_to(translation).map(response => response.reaction).join("\n"))
+  page.item("", "(The {listener.family.title} {mood(script.warmth_of(translation))}.)")
 }
 
 pub fn show_challenge(today: Day, open: Challenge, prompt: Prompt) {

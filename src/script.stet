@@ -66,30 +66,32 @@ pub fn sentence_for(line: Line) -> Sentence {
 
 // What the script has for a mark that was heard.
 pub spec fn scripted_response(gist: Gist, mark: Mark) -> Response? {
-  remark_for(gist).readings.first_where(reading => reading.mark == mark)?.if_heard
+  remark_for(gist).readings.first_where(reading => reading.mark == mark)?.if_delivered
 }
 
-pub fn responses_to(heard: Sentence) -> List<Response> {
-  proved require is_translation(heard)
+pub fn responses_to(translation: Sentence) -> List<Response> {
+  proved require is_translation(translation)
   claim never panics
-  claim result.size == max(heard.marks.size, 1)
-  claim if heard.marks.is_empty() { result[0] == remark_for(heard.gist).plain_response }
-  claim every at, mark in heard.marks { result[at] == scripted_response(heard.gist, mark) }
+  claim result.size == max(translation.marks.size, 1)
+  claim if translation.marks.is_empty() { result[0] == remark_for(translation.gist).plain_response }
+  claim every at, mark in translation.marks {
+    result[at] == scripted_response(translation.gist, mark)
+  }
 
   claim every response in result {
     if response.reply is some(line) { is_grammatical(line) }
   }
 
-  proof replies_are_grammatical(heard.gist)
-  remark = remark_for(heard.gist)
+  proof replies_are_grammatical(translation.gist)
+  remark = remark_for(translation.gist)
   if remark.plain_response is some(response) { return [response] }
-  heard.marks.map(mark => remark.reading(mark).if_heard)
+  translation.marks.map(mark => remark.reading(mark).if_delivered)
 }
 
 // Settling this apart from any one sentence keeps the proof of `responses_to` quick.
 proof fn replies_are_grammatical(gist: Gist) {
   claim every reading in remark_for(gist).readings {
-    if reading.if_heard.reply is some(line) { is_grammatical(line) }
+    if reading.if_delivered.reply is some(line) { is_grammatical(line) }
   }
 }
 
@@ -100,40 +102,42 @@ pub fn first_line() -> Line {
 }
 
 // The listener's reply, or else the opening of the next scene. It's none at the end of the day.
-pub fn line_after(heard: Sentence) -> Line? {
-  proved require is_translation(heard)
+pub fn line_after(translation: Sentence) -> Line? {
+  proved require is_translation(translation)
   claim never panics
   claim terminates
   claim if result is some(line) { is_grammatical(line) }
 
   // The listener's reply to what they heard is never passed over.
-  claim every mark in heard.marks {
-    if scripted_response(heard.gist, mark)?.reply is some(reply) { result == reply }
+  claim every mark in translation.marks {
+    if scripted_response(translation.gist, mark)?.reply is some(reply) { result == reply }
   }
 
   // The talk only moves forward through the phrasebook, so a day can't go on forever.
-  claim if result is some(line) { Int(line.gist) > Int(heard.gist) }
+  claim if result is some(line) { Int(line.gist) > Int(translation.gist) }
 
   // No scene is skipped or gone back to, and the day only ends in the last.
   claim match result {
-    some(line) => 0 <= scene_index(line.gist) - scene_index(heard.gist) <= 1
-    none => scene_index(heard.gist) == scenes.size - 1
+    some(line) => 0 <= scene_index(line.gist) - scene_index(translation.gist) <= 1
+    none => scene_index(translation.gist) == scenes.size - 1
   }
 
-  replies = responses_to(heard).filter_map(response => response.reply)
-  replies.first() else scenes.get(scene_index(heard.gist) + 1)?.opening
+  replies = responses_to(translation).filter_map(response => response.reply)
+  replies.first() else scenes.get(scene_index(translation.gist) + 1)?.opening
 }
 
 // What the script gives for the marks that were heard, or for a remark that has none.
-pub spec fn scripted_warmth(heard: Sentence) -> Int {
-  if heard.marks.is_empty() { return remark_for(heard.gist).plain_response?.warmth else 0 }
+pub spec fn scripted_warmth(translation: Sentence) -> Int {
+  if translation.marks.is_empty() {
+    return remark_for(translation.gist).plain_response?.warmth else 0
+  }
 
-  heard.marks.sum(mark => scripted_response(heard.gist, mark)?.warmth else 0)
+  translation.marks.sum(mark => scripted_response(translation.gist, mark)?.warmth else 0)
 }
 
-pub fn warmth_of(heard: Sentence) -> Int {
-  proved require is_translation(heard)
-  claim result == scripted_warmth(heard)
+pub fn warmth_of(translation: Sentence) -> Int {
+  proved require is_translation(translation)
+  claim result == scripted_warmth(translation)
 
-  responses_to(heard).sum(response => response.warmth)
+  responses_to(translation).sum(response => response.warmth)
 }

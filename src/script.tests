@@ -5,8 +5,8 @@ import ./story { Person }
 fn reachable_lines() -> List<Line> {
   var lines: List<Line> = [first_line()], at = 0
   while at < lines.size {
-    for heard in translations(lines[at]) {
-      if line_after(heard) is some(next) { lines.push_unique(next) }
+    for translation in translations(lines[at]) {
+      if line_after(translation) is some(next) { lines.push_unique(next) }
     }
 
     at += 1
@@ -39,7 +39,7 @@ test "a remark has a reading for every mark of every gap, or else a plain respon
 
 test "no hint, answer or reaction is blank, or shared by two readings" {
   texts = Gist.all.flat_map(gist => remark_for(gist).readings).flat_map(reading => {
-    [reading.if_meant.hint, reading.if_meant.answer, reading.if_heard.reaction]
+    [reading.if_meant.hint, reading.if_meant.answer, reading.if_delivered.reaction]
   })
 
   expect not texts.any(text => text.is_blank())
@@ -47,36 +47,37 @@ test "no hint, answer or reaction is blank, or shared by two readings" {
 }
 
 test "a translation gets at most one reply, from its listener to its speaker" {
-  for heard in reachable_lines().flat_map(line => translations(line)) {
-    replies = responses_to(heard).filter_map(response => response.reply)
+  for translation in reachable_lines().flat_map(line => translations(line)) {
+    replies = responses_to(translation).filter_map(response => response.reply)
     expect replies.size <= 1
     for reply in replies {
-      expect remark_for(reply.gist).speaker == remark_for(heard.gist).listener
-      expect remark_for(reply.gist).listener == remark_for(heard.gist).speaker
+      expect remark_for(reply.gist).speaker == remark_for(translation.gist).listener
+      expect remark_for(reply.gist).listener == remark_for(translation.gist).speaker
     }
   }
 }
 
 test "the talk only moves forward, and only ends in the last scene" {
   order = gists_in_order()
-  for heard in reachable_lines().flat_map(line => translations(line)) {
-    at = order.find(heard.gist) else panic("not in a scene")
-    if line_after(heard) is some(next) {
+  for translation in reachable_lines().flat_map(line => translations(line)) {
+    at = order.find(translation.gist) else panic("not in a scene")
+    if line_after(translation) is some(next) {
       expect order[at + 1..].has(next.gist)
     } else {
-      expect scene_index(heard.gist) == scenes.size - 1
+      expect scene_index(translation.gist) == scenes.size - 1
     }
   }
 }
 
 test "Hedda's reply depends on how she hears of the soup" {
-  replies = translations(first_line()).map(heard => (heard.marks[0], line_after(heard)?.gist))
+  replies = translations(first_line())
+    .map(translation => (translation.marks[0], line_after(translation)?.gist))
   expect replies == [(:seen, :changed_daughter), (:heard, :long_wait)]
 }
 
-test "a reaction to a we names the kind that was heard" {
+test "a reaction to a we names the kind that was translation" {
   for reading in Gist.all.flat_map(gist => remark_for(gist).readings) {
-    expect reading.if_heard.reaction.contains(`the wide "we"`) == (reading.mark == :wide)
-    expect reading.if_heard.reaction.contains(`the narrow "we"`) == (reading.mark == :narrow)
+    expect reading.if_delivered.reaction.contains(`the wide "we"`) == (reading.mark == :wide)
+    expect reading.if_delivered.reaction.contains(`the narrow "we"`) == (reading.mark == :narrow)
   }
 }

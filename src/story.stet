@@ -36,7 +36,7 @@ pub data Intent { hint: Text, answer: Text, awkwardness: Awkwardness, memory: Te
 pub data Response { reaction: Text, warmth: Warmth, memory: Text, reply: Line? = none }
 
 // One way to fill one gap in a remark.
-pub data Reading { mark: Mark, if_meant: Intent, if_heard: Response }
+pub data Reading { mark: Mark, if_meant: Intent, if_delivered: Response }
 
 // A remark has a reading for every mark of every gap. One with no gaps has a `plain_response`.
 pub data Remark {

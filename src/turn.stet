@@ -106,32 +106,42 @@ pub type Exchange {
   pub readonly day: DayNumber,
   pub readonly line: Line,
   pub readonly said: Sentence,
-  pub readonly first: Sentence,  // the translation as it was first delivered
-  pub readonly heard: Sentence,  // the translation that stands
+  pub readonly first: Sentence,        // as it was first delivered
+  pub readonly translation: Sentence,  // as it stands, after any correction
   pub readonly asked: List<Distinction>,
   pub readonly answer: Answer? = none,
   pub readonly answer_cost: AnswerCost = 0,
 }
   claim @said.gist == @line.gist and @said.marks == @line.marks
   claim @said.language == script.speakers_language(@line.gist)
-  claim @heard.gist == @said.gist and @heard.language != @said.language
-  claim every gap in @asked { @heard.marks.has(Secret.of(@day, @line.gist, gap).mark) }
+  claim @translation.gist == @said.gist and @translation.language != @said.language
+  claim every gap in @asked {
+    @translation.marks.has(Secret.of(@day, @line.gist, gap).mark)
+  }
   claim every gap in @asked { @first.marks.has(Secret.of(@day, @line.gist, gap).mark) }
   // A question is about a real gap, and can't be charged for twice.
   claim every gap in @asked { @said.gaps().has(gap) and @asked.count_of(gap) == 1 }
-  claim @asked.size <= @heard.marks.size
+  claim @asked.size <= @translation.marks.size
   // Only a correction changes a translation, and it leaves every mark as it was meant.
-  claim @first.gist == @heard.gist and @first.language == @heard.language
-  claim @heard.marks == if @answer == :correct { true_marks(@day, @said) } else { @first.marks }
+  claim @first.gist == @translation.gist and @first.language == @translation.language
+  claim @translation.marks
+    == if @answer == :correct { true_marks(@day, @said) } else { @first.marks }
   claim if @answer is none { @answer_cost == 0 }
 
 pub fn Turn.finish(self) -> Exchange {
   proved require @draft.next_gap() is none
-  claim result.heard.marks == @draft.marks and result.asked == @asked
+  claim result.translation.marks == @draft.marks and result.asked == @asked
   claim result.day == @day and result.line == @line and result.answer is none
 
-  heard = @draft.finish()
-  Exchange { day: @day, line: @line, said: @draft.original, first: heard, heard, asked: @asked }
+  translation = @draft.finish()
+  Exchange {
+    day: @day,
+    line: @line,
+    said: @draft.original,
+    first: translation,
+    translation: translation,
+    asked: @asked,
+  }
 }
 
 pub fn Exchange.answered(self, answer: Answer, cost: AnswerCost) -> Exchange {
@@ -139,21 +149,21 @@ pub fn Exchange.answered(self, answer: Answer, cost: AnswerCost) -> Exchange {
   claim result.first == @first and result.asked == @asked
   claim result.day == @day and result.line == @line and result.said == @said
 
-  heard = if answer == :correct { @faithful() } else { @first }
-  Exchange { ..self, heard, answer, answer_cost: cost }
+  translation = if answer == :correct { @faithful() } else { @first }
+  Exchange { ..self, translation: translation, answer, answer_cost: cost }
 }
 
-pub fn Exchange.remark(self) -> Remark { script.remark_for(@heard.gist) }
+pub fn Exchange.remark(self) -> Remark { script.remark_for(@translation.gist) }
 
 pub fn Exchange.meant(self, gap: Distinction) -> Mark { Secret.of(@day, @line.gist, gap).mark }
 
 // The translation with every mark as the speaker meant it.
 pub fn Exchange.faithful(self) -> Sentence {
   claim never panics
-  claim result.language == @heard.language and result.gist == @heard.gist
+  claim result.language == @translation.language and result.gist == @translation.gist
   claim result.marks == true_marks(@day, @said)
 
-  Sentence.of(@heard.language, @heard.gist, @said.gaps().map(gap => @meant(gap)))
+  Sentence.of(@translation.language, @translation.gist, @said.gaps().map(gap => @meant(gap)))
     else panic("a speaker means one mark for each gap")
 }
 

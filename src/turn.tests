@@ -6,7 +6,7 @@ test "what the player supplies is heard, whatever was meant" (day: DayNumber) {
   turn.supply(:wide)
   exchange = turn.finish()
   expect exchange.said.marks == [:seen]
-  expect exchange.heard.marks == [:down, :wide]
+  expect exchange.translation.marks == [:down, :wide]
   expect exchange.asked.is_empty()
 }
 
@@ -15,7 +15,7 @@ test "a question fills just its own gap, with what was meant" (day: DayNumber) {
   intent = turn.ask(:rank)
   turn.supply(:narrow)
   exchange = turn.finish()
-  expect exchange.heard.marks == [exchange.meant(:rank), :narrow]
+  expect exchange.translation.marks == [exchange.meant(:rank), :narrow]
   expect exchange.asked == [:rank]
   expect exchange.intent(:rank) == intent
 }

@@ -26,7 +26,7 @@ const good_soup = Remark {
         awkwardness: 1,
         memory: "She had watched it made last spring, and eaten three bowls.",
       },
-      if_heard: Response {
+      if_delivered: Response {
         reaction: `Hedda turns to Bram. "She has SEEN it. Runa never boiled us an egg."`,
         warmth: -1,
         memory: "Their grandmother has watched Runa cook, which is more than we ever have.",
@@ -45,7 +45,7 @@ const good_soup = Remark {
         awkwardness: 0,
         memory: "She knew it only from Teo's letters, but one has to begin somewhere.",
       },
-      if_heard: Response {
+      if_delivered: Response {
         reaction: `Hedda nods to Bram. "She won't swear to a soup she hasn't met. I like her."`,
         warmth: 1,
         memory: "Their grandmother had heard well of Runa's soup, and honestly claimed no more.",
@@ -72,7 +72,7 @@ const changed_daughter = Remark {
         awkwardness: 0,
         memory: "She was in awe of the old woman, though she denies it.",
       },
-      if_heard: Response {
+      if_delivered: Response {
         reaction: `Ioma beams at Pelo. "Hear how she thanks me! I raised him to be improving."`,
         warmth: 2,
         memory: "The mother humbly thanked her for improving the girl.",
@@ -86,7 +86,7 @@ const changed_daughter = Remark {
         awkwardness: 1,
         memory: "It was said between two heads of households.",
       },
-      if_heard: Response {
+      if_delivered: Response {
         reaction: "Ioma blinks. Nobody has spoken level to her since her sister died.",
         warmth: 0,
         memory: "The mother said that the girl had changed, as if she and Ioma were of an age.",
@@ -100,7 +100,7 @@ const changed_daughter = Remark {
         awkwardness: 2,
         memory: "She held the old woman answerable for it.",
       },
-      if_heard: Response {
+      if_delivered: Response {
         reaction: `Ioma does up the top button of her outermost coat. "I am being told off."`,
         warmth: -2,
         memory: "The mother scolded her about Teo, like a child, in front of the taxi drivers.",
@@ -122,7 +122,7 @@ const long_wait = Remark {
         awkwardness: 0,
         memory: "She had prepared as if for a visit from the High Court.",
       },
-      if_heard: Response {
+      if_delivered: Response {
         reaction: `Ioma inclines her head an inch. "Somebody brought this one up properly."`,
         warmth: 1,
         memory: "The mother welcomed her with all the honor that was due.",
@@ -136,7 +136,7 @@ const long_wait = Remark {
         awkwardness: 1,
         memory: "She greeted the old woman as a colleague.",
       },
-      if_heard: Response {
+      if_delivered: Response {
         reaction: `Ioma raises an eyebrow at Pelo. "It seems that we were at school together."`,
         warmth: 0,
         memory: "The mother welcomed her like an old schoolfriend, which was brisk.",
@@ -150,7 +150,7 @@ const long_wait = Remark {
         awkwardness: 2,
         memory: "She thought the old woman frail, and meant to take charge of her.",
       },
-      if_heard: Response {
+      if_delivered: Response {
         reaction: `"She has mistaken me for the luggage," Ioma tells Pelo.`,
         warmth: -2,
         memory: "The mother welcomed her as one would a new kitchen maid.",
@@ -164,7 +164,7 @@ const long_wait = Remark {
         awkwardness: 0,
         memory: "She meant that both families had done the waiting.",
       },
-      if_heard: Response {
+      if_delivered: Response {
         reaction: `At the wide "we", Ioma undoes one coat. "So she knows that I counted the days."`,
         warmth: 1,
         memory: "She said that we had all been waiting together, on both sides of the sea.",
@@ -178,7 +178,7 @@ const long_wait = Remark {
         awkwardness: 1,
         memory: "She was thinking chiefly of our four hours in the car park.",
       },
-      if_heard: Response {
+      if_delivered: Response {
         reaction: `At the narrow "we", Ioma sniffs. "I was not flying the plane."`,
         warmth: -1,
         memory: "She let us know that we had kept them waiting.",

@@ -26,7 +26,7 @@ const wedding_bill = Remark {
         awkwardness: 2,
         memory: "She believed at the time that the captain owned a fleet.",
       },
-      if_heard: Response {
+      if_delivered: Response {
         reaction: "Pelo checks his wallet. People who speak up to him about money want some.",
         warmth: -1,
         memory: "The mother brought up the cost of the wedding, in the tones of a borrower.",
@@ -40,7 +40,7 @@ const wedding_bill = Remark {
         awkwardness: 0,
         memory: "She spoke as one treasurer to another.",
       },
-      if_heard: Response {
+      if_delivered: Response {
         reaction: "Pelo pulls up a stool. He likes to talk money at eye level.",
         warmth: 1,
         memory: "The mother brought up the cost of the wedding, frankly, as between partners.",
@@ -54,7 +54,7 @@ const wedding_bill = Remark {
         awkwardness: 1,
         memory: "She had seen the captain's cuffs, and felt sorry for him.",
       },
-      if_heard: Response {
+      if_delivered: Response {
         reaction: "Pelo puts his darned cuff behind his back.",
         warmth: -2,
         memory: "The mother brought up the cost of the wedding, like a lady visiting the poor.",
@@ -68,7 +68,7 @@ const wedding_bill = Remark {
         awkwardness: 1,
         memory: "She meant halves.",
       },
-      if_heard: Response {
+      if_delivered: Response {
         reaction: `At the wide "we", Pelo works out half of a wedding and lets go of the bill.`,
         warmth: -1,
         memory: "She announced, as a settled thing, that we were paying half.",
@@ -87,7 +87,7 @@ const wedding_bill = Remark {
         awkwardness: 0,
         memory: "She meant us, out of the savings book.",
       },
-      if_heard: Response {
+      if_delivered: Response {
         reaction: `At the narrow "we", Pelo kisses her hand. They are paying for ALL of it!`,
         warmth: 2,
         memory: "She announced, as a settled thing, that they were paying for it all.",
@@ -114,7 +114,7 @@ const leaky_ferry = Remark {
         awkwardness: 2,
         memory: "He bails it out himself every morning.",
       },
-      if_heard: Response {
+      if_delivered: Response {
         reaction: `Hedda rubs out a figure. "He inspects, and he owns up. We can manage."`,
         warmth: 2,
         memory: "The captain's ferry leaks. He has seen to the bottom of it, and told us squarely.",
@@ -128,7 +128,7 @@ const leaky_ferry = Remark {
         awkwardness: 0,
         memory: "The engineer says so every year.",
       },
-      if_heard: Response {
+      if_delivered: Response {
         reaction: `"He has HEARD that it leaks," Hedda tells Bram. "His own boat."`,
         warmth: -1,
         memory: "The captain has heard that his own ferry leaks, and has not gone to look.",
@@ -150,7 +150,7 @@ const many_cousins = Remark {
         awkwardness: 1,
         memory: "He had seen them onto the boat himself.",
       },
-      if_heard: Response {
+      if_delivered: Response {
         reaction: `Hedda sits down on the trunk. "He has counted them, Bram."`,
         warmth: -2,
         memory: "Three hundred cousins are coming. The captain has seen them. "
@@ -165,7 +165,7 @@ const many_cousins = Remark {
         awkwardness: 0,
         memory: "That is Aunt Lele's figure, and she guesses low.",
       },
-      if_heard: Response {
+      if_delivered: Response {
         reaction: `Hedda laughs. "Only a rumor. What a charming man." She writes down thirty.`,
         warmth: 1,
         memory: "There is a delightful rumor of three hundred cousins. We have ordered for thirty.",

@@ -26,7 +26,7 @@ const eaten_cake = Remark {
         awkwardness: 2,
         memory: "She had seen the whole thing, from rather close.",
       },
-      if_heard: Response {
+      if_delivered: Response {
         reaction: `Osk looks sadly at the dog. "There's a witness, Bishop. We must plead."`,
         warmth: 1,
         memory: "The little girl saw Bishop eat the cake, and testified like a Dorvik.",
@@ -45,7 +45,7 @@ const eaten_cake = Remark {
         awkwardness: 0,
         memory: "She had missed it herself, but a cleaner acted it out.",
       },
-      if_heard: Response {
+      if_delivered: Response {
         reaction: `Osk covers the dog's ears. "Hearsay! Against an animal of good character!"`,
         warmth: -1,
         memory: "The little girl spread a rumor that Bishop had eaten a cake.",
@@ -72,7 +72,7 @@ const owed_cake = Remark {
         awkwardness: 1,
         memory: "He spoke as a debtor should, from below.",
       },
-      if_heard: Response {
+      if_delivered: Response {
         reaction: "Sefi grows an inch. Nobody has EVER spoken up to her. Even Ioma smiles.",
         warmth: 1,
         memory: "The uncle promised her another as if she were a queen. It has gone to her head.",
@@ -86,7 +86,7 @@ const owed_cake = Remark {
         awkwardness: 0,
         memory: "He treated it as business between neighbors.",
       },
-      if_heard: Response {
+      if_delivered: Response {
         reaction: "Sefi shakes hands gravely, and asks her father what interest to charge.",
         warmth: 0,
         memory: "The uncle promised her another, as one trader to the next.",
@@ -100,7 +100,7 @@ const owed_cake = Remark {
         awkwardness: 1,
         memory: "He thought that a toffee would cover it.",
       },
-      if_heard: Response {
+      if_delivered: Response {
         reaction: "Sefi climbs onto the bench beside him. He sounds just like her own uncles.",
         warmth: 2,
         memory: "The uncle promised her another, as if she were his own niece.",
@@ -122,7 +122,7 @@ const timid_dog = Remark {
         awkwardness: 2,
         memory: "He was pleading for mercy.",
       },
-      if_heard: Response {
+      if_delivered: Response {
         reaction: `Sefi narrows her eyes. "He's making fun of me, Papa."`,
         warmth: -1,
         memory: "The uncle swore that the dog feared cake, and mocked her with grand manners.",
@@ -136,7 +136,7 @@ const timid_dog = Remark {
         awkwardness: 0,
         memory: "He hoped that the girl would come in on the story.",
       },
-      if_heard: Response {
+      if_delivered: Response {
         reaction: "Sefi giggles, and quietly wipes the icing off the dog.",
         warmth: 2,
         memory: "The uncle told her as a friend that the dog feared cake. Now she says so too.",
@@ -150,7 +150,7 @@ const timid_dog = Remark {
         awkwardness: 1,
         memory: "He meant it to close the matter.",
       },
-      if_heard: Response {
+      if_delivered: Response {
         reaction: `Sefi says "Yes, Uncle", as a child should, and goes on looking at the crumbs.`,
         warmth: 0,
         memory: "The uncle informed her that the dog feared cake. It had icing on its ears.",

@@ -26,7 +26,7 @@ const difficult_family = Remark {
         awkwardness: 0,
         memory: "It did him good to be the younger one for once.",
       },
-      if_heard: Response {
+      if_delivered: Response {
         reaction: "Ioma sighs. Being spoken up to is like living on a roof.",
         warmth: 0,
         memory: "At the doors the old uncle spoke of difficult families, very respectfully.",
@@ -40,7 +40,7 @@ const difficult_family = Remark {
         awkwardness: 1,
         memory: "He said it as one old ruin to another.",
       },
-      if_heard: Response {
+      if_delivered: Response {
         reaction: "Ioma laughs out loud. It is good to have someone her own height.",
         warmth: 1,
         memory: "At the doors the old uncle spoke of difficult families, as a friend would.",
@@ -54,7 +54,7 @@ const difficult_family = Remark {
         awkwardness: 2,
         memory: "He was shepherding her at the time.",
       },
-      if_heard: Response {
+      if_delivered: Response {
         reaction: "Ioma moves her stick to the hand that is nearer to his shins.",
         warmth: -2,
         memory: "At the doors the old uncle, a boy of eighty, lectured her on difficult families.",
@@ -68,7 +68,7 @@ const difficult_family = Remark {
         awkwardness: 0,
         memory: "He meant all eight of us, and the dog.",
       },
-      if_heard: Response {
+      if_delivered: Response {
         reaction: `At the wide "we", Ioma stops walking. One family. She takes his arm.`,
         warmth: 2,
         memory: "He counted us all as one family, and was the first to say so.",
@@ -87,7 +87,7 @@ const difficult_family = Remark {
         awkwardness: 1,
         memory: "He meant ours, and it was an apology.",
       },
-      if_heard: Response {
+      if_delivered: Response {
         reaction: `At the narrow "we", Ioma nods. Two families, then. She calls Pelo to her.`,
         warmth: -1,
         memory: "He meant his own, and we understood that we were not in it.",

@@ -26,7 +26,7 @@ const carry_trunk = Remark {
         awkwardness: 0,
         memory: "He had never met a captain before, and nearly saluted.",
       },
-      if_heard: Response {
+      if_delivered: Response {
         reaction: `Pelo's face falls. "He talks like a passenger," he tells Sefi.`,
         warmth: 0,
         memory: "The father spoke to Pelo about the trunk as stiffly as a passenger.",
@@ -40,7 +40,7 @@ const carry_trunk = Remark {
         awkwardness: 1,
         memory: "He said it as one father to another.",
       },
-      if_heard: Response {
+      if_delivered: Response {
         reaction: `Pelo grins at Sefi. "I could go fishing with this one."`,
         warmth: 1,
         memory: "The father spoke to Pelo about the trunk like an old shipmate.",
@@ -54,7 +54,7 @@ const carry_trunk = Remark {
         awkwardness: 2,
         memory: "He doubted that a sailor would know how stairs work.",
       },
-      if_heard: Response {
+      if_delivered: Response {
         reaction: "Pelo straightens his cap. He has not been a deckhand for thirty years.",
         warmth: -2,
         memory: "The father gave Pelo orders about the trunk, as if to a deckhand.",
@@ -68,7 +68,7 @@ const carry_trunk = Remark {
         awkwardness: 0,
         memory: "He was counting on the captain to take the other end.",
       },
-      if_heard: Response {
+      if_delivered: Response {
         reaction: `At the wide "we", Pelo spits on his hands. He has been taken on as crew.`,
         warmth: 1,
         memory: "He asked Pelo to take an end, and they bore it together.",
@@ -87,7 +87,7 @@ const carry_trunk = Remark {
         awkwardness: 1,
         memory: "He meant us to carry it, since guests carry nothing.",
       },
-      if_heard: Response {
+      if_delivered: Response {
         reaction: `At the narrow "we", Pelo lays a hand on the lid. Strangers, carrying THAT?`,
         warmth: -1,
         memory: "They proposed to carry it off without us.",
@@ -114,7 +114,7 @@ const packed_ancestor = Remark {
         awkwardness: 2,
         memory: "He had packed the old man himself.",
       },
-      if_heard: Response {
+      if_delivered: Response {
         reaction: `Bram nearly lets go. "He LOOKS," he tells Hedda. "He opens it and looks."`,
         warmth: -1,
         memory: "There is an ancestor in that trunk, and the captain looks in on him.",
@@ -128,7 +128,7 @@ const packed_ancestor = Remark {
         awkwardness: 0,
         memory: "Nobody has ever opened it to check.",
       },
-      if_heard: Response {
+      if_delivered: Response {
         reaction: `Bram bares his head. "Takes it on trust, and still brings him. That's family."`,
         warmth: 2,
         memory: "The Amalus have an ancestor in it, purely on faith. We were very moved.",
@@ -150,7 +150,7 @@ const dropped_trunk = Remark {
         awkwardness: 0,
         memory: "He had watched it bounce from his window seat.",
       },
-      if_heard: Response {
+      if_delivered: Response {
         reaction: `"A witness!" Bram calls to Hedda, who happily goes to fetch a claim form.`,
         warmth: 1,
         memory: "The captain saw a porter drop it, and gave Hedda an excellent statement.",
@@ -164,7 +164,7 @@ const dropped_trunk = Remark {
         awkwardness: 1,
         memory: "He had this from a woman in the passport queue.",
       },
-      if_heard: Response {
+      if_delivered: Response {
         reaction: `Bram stiffens. "The porter is my cousin Dag, and that is gossip."`,
         warmth: -2,
         memory: "The captain accused Cousin Dag of dropping it, on nothing but gossip.",

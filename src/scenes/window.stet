@@ -26,7 +26,7 @@ const island_house = Remark {
         awkwardness: 1,
         memory: "She had been over every room of it.",
       },
-      if_heard: Response {
+      if_delivered: Response {
         reaction: `Bram watches a plane until it is gone. "She has seen it. So it's true."`,
         warmth: -1,
         memory: "Runa has bought a house on the island. The grandmother has seen it.",
@@ -45,7 +45,7 @@ const island_house = Remark {
         awkwardness: 0,
         memory: "She had it from the postmistress.",
       },
-      if_heard: Response {
+      if_delivered: Response {
         reaction: `Bram breathes out. "Only talk. There's time to tempt them, then."`,
         warmth: 1,
         memory: "There is talk of a house on the island, but it is only talk.",
@@ -72,7 +72,7 @@ const lost_child = Remark {
         awkwardness: 0,
         memory: "He was asking an elder how one bears it.",
       },
-      if_heard: Response {
+      if_delivered: Response {
         reaction: "Ioma pats his cheek. People have been bringing her their griefs for years.",
         warmth: 1,
         memory: "The father brought her his grief at losing a child, as a son would.",
@@ -86,7 +86,7 @@ const lost_child = Remark {
         awkwardness: 1,
         memory: "He said it as one parent to another.",
       },
-      if_heard: Response {
+      if_delivered: Response {
         reaction: "Ioma lets the familiarity pass. It isn't the moment.",
         warmth: 0,
         memory: "The father spoke of losing a child, and forgot his manners, and she let him.",
@@ -100,7 +100,7 @@ const lost_child = Remark {
         awkwardness: 2,
         memory: "For a moment he blamed her for it.",
       },
-      if_heard: Response {
+      if_delivered: Response {
         reaction: "Ioma draws herself up. She has been called many things, but never a thief.",
         warmth: -2,
         memory: "The father spoke of losing a child, as though he had caught her stealing one.",
@@ -114,7 +114,7 @@ const lost_child = Remark {
         awkwardness: 0,
         memory: "He knew that she was losing one too.",
       },
-      if_heard: Response {
+      if_delivered: Response {
         reaction: `At the wide "we", she gets out her own handkerchief. Nobody else had noticed.`,
         warmth: 2,
         memory: "He alone saw that she is losing one too.",
@@ -128,7 +128,7 @@ const lost_child = Remark {
         awkwardness: 1,
         memory: "He was thinking only of himself and Hedda.",
       },
-      if_heard: Response {
+      if_delivered: Response {
         reaction: `At the narrow "we", she turns back to the glass. As if it cost her nothing.`,
         warmth: -1,
         memory: "He thinks that the loss is all on their side.",
@@ -150,7 +150,7 @@ const built_cradle = Remark {
         awkwardness: 0,
         memory: "He was hoping for an expert's approval.",
       },
-      if_heard: Response {
+      if_delivered: Response {
         reaction: "Ioma is touched. It is proper to ask the eldest before anyone is born.",
         warmth: 1,
         memory: "The father has built a cradle, and very properly asked for her blessing on it.",
@@ -164,7 +164,7 @@ const built_cradle = Remark {
         awkwardness: 1,
         memory: "He took her for a fellow plotter.",
       },
-      if_heard: Response {
+      if_delivered: Response {
         reaction: "Ioma opens her bag an inch. It is full of very small knitted hats.",
         warmth: 2,
         memory: "The father has built a cradle. He and Ioma now have an understanding.",
@@ -178,7 +178,7 @@ const built_cradle = Remark {
         awkwardness: 2,
         memory: "He felt that it beat a house.",
       },
-      if_heard: Response {
+      if_delivered: Response {
         reaction: "Ioma smiles thinly. If it is to be a contest, she will build a school.",
         warmth: -1,
         memory: "The father crowed that he has built a cradle. Ioma has sent for a carpenter.",
