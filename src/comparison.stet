@@ -58,7 +58,7 @@ pub fn origin(exchange: Exchange, mark: Mark) -> Origin {
     == (mark != really_meant(exchange, mark) and exchange.answer == :persuade)
   claim if result is :unmeant(named) | :adopted(named) { named == really_meant(exchange, mark) }
 
-  // A player who asked is never blamed for the answer.
+  // A player who asked is never blamed for what they were told.
   claim if exchange.translation.marks.has(mark) {
     (result is :asked) == exchange.asked.has(mark.distinction)
   }

@@ -121,7 +121,7 @@ pub fn Day.goodwill(self, family: Family) -> Int {
   @exchanges.sum(exchange => goodwill_from(exchange, family))
 }
 
-// What the script charges for the true answers to the questions that were asked.
+// What the script charges for the questions that were asked, given what was really meant.
 spec fn scripted_cost(exchange: Exchange) -> Int {
   exchange.asked.sum(gap => true_intent(exchange.day, exchange.said.gist, gap)?.awkwardness else 0)
 }

@@ -16,7 +16,7 @@ pub fn Language.other(self) -> Language {
 // A question that a language's grammar may force. Clusivity is whether "we" includes the listener.
 pub type Distinction = evidence | rank | clusivity
 
-// An answer to one of those questions, named by the word that the player types for it. A rank is
+// One way to settle such a question, named by the word that the player types for it. A rank is
 // the way that the speaker faces the listener.
 pub table Mark | distinction: Distinction {
   seen         | :evidence

@@ -6,7 +6,7 @@ import ./day { Day }
 import ./games { transcript, transcript_of_bytes, with_game }
 import ./play
 
-test "the game shows its prompt, waits, and answers each line" with scenarios {
+test "the game shows its prompt, waits, and acts on each line" with scenarios {
   with_game(() => {
     game = start_command("")
     expect becomes_true(1s, () => game.stdout().ends_with("Type seen, heard, ask, help or quit.\n"))

@@ -77,12 +77,12 @@ test "any game goes as the model says" (
   })
 }
 
-test "every hint, answer, reaction, demand and memory is shown just where the model shows it"
+test "every hint, explanation, reaction, demand and memory is shown just where the model shows it"
     with scenarios {
   var unseen = Set<Text>()
   for remark in script.scenes.flat_map(scene => scene.remarks) {
     for reading in remark.readings {
-      unseen.extend([reading.if_meant.hint, reading.if_meant.answer, reading.if_meant.memory])
+      unseen.extend([reading.if_meant.hint, reading.if_meant.explanation, reading.if_meant.memory])
       unseen.extend([reading.if_delivered.reaction, reading.if_delivered.memory])
     }
   }

@@ -199,7 +199,7 @@ fn Game.fill(edit self, remark: Remark, readings: [Reading], offered: [Mark]) ->
 
     if word == "ask" or word == "{readings.size + 1}" {
       feeling = "(The {family_of(remark.speaker)} {embarrassments[meant.if_meant.awkwardness]}.)"
-      @shown.push("You ask {speaker} {question(gap)}. {meant.if_meant.answer} {feeling}")
+      @shown.push("You ask {speaker} {question(gap)}. {meant.if_meant.explanation} {feeling}")
       return Filling { chosen: meant, meant, was_asked: true }
     } else if word == "same" and not offered.is_empty() {
       @kept = offered

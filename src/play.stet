@@ -122,9 +122,9 @@ fn fill_gaps(today: Day, edit turn: Turn, edit input: io.Reader) -> Bool {
 
   claim if succeeds and not result { last read_choice returned some(:quit) }
 
-  // The answer that's shown for a question is the one that the speaker has just given.
+  // The explanation that's shown for a question is the one that the speaker has just given.
   claim before screen.show_question(_, gap, intent) {
-    last Turn.ask(_, gap) returned answer and answer == intent
+    last Turn.ask(_, gap) returned given and given == intent
   }
 
   var needs_menu = true

@@ -129,7 +129,7 @@ test "same takes the corrected marks, as the player's own" with scenarios {
   })
 }
 
-test "same reuses answers without asking again" with scenarios {
+test "same reuses marks that were asked for, without asking again" with scenarios {
   with_game(() => {
     shown = check_against_model(7, "heard ask ask same quit")
     expect after_each(shown, "You ask ", " ") == ["Hedda", "Hedda"]

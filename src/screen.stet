@@ -80,7 +80,7 @@ pub fn show_complaint() {
 pub fn show_question(turn: Turn, gap: Distinction, intent: Intent) {
   speaker = turn.remark().speaker
   page.paragraph("You ask {speaker.title} {wording.question(gap)}.")
-  page.item("", intent.answer)
+  page.item("", intent.explanation)
   page.item("", "(The {speaker.family.title} {embarrassment(intent.awkwardness)}.)")
 }
 

@@ -37,9 +37,9 @@ test "a remark has a reading for every mark of every gap, or else a plain respon
   }
 }
 
-test "no hint, answer or reaction is blank, or shared by two readings" {
+test "no hint, explanation or reaction is blank, or shared by two readings" {
   texts = Gist.all.flat_map(gist => remark_for(gist).readings).flat_map(reading => {
-    [reading.if_meant.hint, reading.if_meant.answer, reading.if_delivered.reaction]
+    [reading.if_meant.hint, reading.if_meant.explanation, reading.if_delivered.reaction]
   })
 
   expect not texts.any(text => text.is_blank())

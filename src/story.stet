@@ -28,9 +28,9 @@ pub type Awkwardness = Int where 0 <= it <= 2
 // What a speaker says, with the marks of their own language.
 pub data Line { gist: Gist, marks: List<Mark>, memory: Text }
 
-// The speaker's side of a mark that they meant but didn't say. `answer` follows a question about
-// it.
-pub data Intent { hint: Text, answer: Text, awkwardness: Awkwardness, memory: Text }
+// The speaker's side of a mark that they meant but didn't say. They give the `explanation` if
+// they're asked about it.
+pub data Intent { hint: Text, explanation: Text, awkwardness: Awkwardness, memory: Text }
 
 // The listener's side of a mark that they heard. Only a `reply` is meant for the other family.
 pub data Response { reaction: Text, warmth: Warmth, memory: Text, reply: Line? = none }

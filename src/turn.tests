@@ -20,7 +20,7 @@ test "a question fills just its own gap, with what was meant" (day: DayNumber) {
   expect exchange.intent(:rank) == intent
 }
 
-test "a hint agrees with the answer that a question would get" (day: DayNumber) {
+test "a hint agrees with the explanation that a question would get" (day: DayNumber) {
   for scene in script.scenes {
     var turn = Turn(day, scene.opening)
     while turn.draft.next_gap() is some(gap) {

@@ -22,7 +22,7 @@ const good_soup = Remark {
       mark: :seen,
       if_meant: Intent {
         hint: "Ioma touches her lip, where something once scalded it.",
-        answer: `"I stood at her elbow! Does this woman think that I invent soup?"`,
+        explanation: `"I stood at her elbow! Does this woman think that I invent soup?"`,
         awkwardness: 1,
         memory: "She had watched it made last spring, and eaten three bowls.",
       },
@@ -41,7 +41,7 @@ const good_soup = Remark {
       mark: :heard,
       if_meant: Intent {
         hint: "Ioma pats a fat bundle of Teo's letters.",
-        answer: `"Teo writes of little else," says Ioma, and offers to read you a page.`,
+        explanation: `"Teo writes of little else," says Ioma, and offers to read you a page.`,
         awkwardness: 0,
         memory: "She knew it only from Teo's letters, but one has to begin somewhere.",
       },
@@ -68,7 +68,7 @@ const changed_daughter = Remark {
       mark: :up,
       if_meant: Intent {
         hint: "Hedda has taken off her hat, which she last did for the High Court.",
-        answer: `"She is ninety and has crossed an ocean. Above me, naturally."`,
+        explanation: `"She is ninety and has crossed an ocean. Above me, naturally."`,
         awkwardness: 0,
         memory: "She was in awe of the old woman, though she denies it.",
       },
@@ -82,7 +82,7 @@ const changed_daughter = Remark {
       mark: :level,
       if_meant: Intent {
         hint: "Hedda looks Ioma straight in the eye, one head of a household to another.",
-        answer: `"She runs her family and I run mine. Must we be measured?"`,
+        explanation: `"She runs her family and I run mine. Must we be measured?"`,
         awkwardness: 1,
         memory: "It was said between two heads of households.",
       },
@@ -96,7 +96,7 @@ const changed_daughter = Remark {
       mark: :down,
       if_meant: Intent {
         hint: "Hedda peers over her glasses, as she used to at poachers.",
-        answer: `"As the bench to the dock," says Hedda, then hears herself and goes scarlet.`,
+        explanation: `"As the bench to the dock," says Hedda, then hears herself and goes scarlet.`,
         awkwardness: 2,
         memory: "She held the old woman answerable for it.",
       },
@@ -118,7 +118,7 @@ const long_wait = Remark {
       mark: :up,
       if_meant: Intent {
         hint: "Hedda attempts something that may be a curtsy.",
-        answer: `"Give her every honor that the language has. I have ironed the napkins."`,
+        explanation: `"Give her every honor that the language has. I have ironed the napkins."`,
         awkwardness: 0,
         memory: "She had prepared as if for a visit from the High Court.",
       },
@@ -132,7 +132,7 @@ const long_wait = Remark {
       mark: :level,
       if_meant: Intent {
         hint: "Hedda holds out her hand, as she would to another magistrate.",
-        answer: `"As a colleague. Is there a form to fill in before I may say hello?"`,
+        explanation: `"As a colleague. Is there a form to fill in before I may say hello?"`,
         awkwardness: 1,
         memory: "She greeted the old woman as a colleague.",
       },
@@ -146,7 +146,7 @@ const long_wait = Remark {
       mark: :down,
       if_meant: Intent {
         hint: "Hedda speaks slowly and loudly, and reaches out to tuck in Ioma's scarf.",
-        answer: `"Well, the poor old thing needs looking after. Don't you dare tell her."`,
+        explanation: `"Well, the poor old thing needs looking after. Don't you dare tell her."`,
         awkwardness: 2,
         memory: "She thought the old woman frail, and meant to take charge of her.",
       },
@@ -160,7 +160,7 @@ const long_wait = Remark {
       mark: :wide,
       if_meant: Intent {
         hint: "Hedda draws a circle in the air that takes in both families.",
-        answer: `"All of us, of course. They have a calendar too, I suppose."`,
+        explanation: `"All of us, of course. They have a calendar too, I suppose."`,
         awkwardness: 0,
         memory: "She meant that both families had done the waiting.",
       },
@@ -174,7 +174,7 @@ const long_wait = Remark {
       mark: :narrow,
       if_meant: Intent {
         hint: "Hedda glances at the arrivals board, and then at her parking ticket.",
-        answer: `"We three. Since six this morning. I was trying not to make a point of it."`,
+        explanation: `"We three. Since six this morning. I was trying not to make a point of it."`,
         awkwardness: 1,
         memory: "She was thinking chiefly of our four hours in the car park.",
       },

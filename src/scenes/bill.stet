@@ -22,7 +22,7 @@ const wedding_bill = Remark {
       mark: :up,
       if_meant: Intent {
         hint: "Hedda has been told that he is in shipping, and has put on her best vowels.",
-        answer: `"Above, surely. He owns a fleet. ... ONE ferry?" She says it rather loudly.`,
+        explanation: `"Above, surely. He owns a fleet. ... ONE ferry?" She says it rather loudly.`,
         awkwardness: 2,
         memory: "She believed at the time that the captain owned a fleet.",
       },
@@ -36,7 +36,7 @@ const wedding_bill = Remark {
       mark: :level,
       if_meant: Intent {
         hint: "Hedda turns her notebook so that they can both read it.",
-        answer: `"As one treasurer to another."`,
+        explanation: `"As one treasurer to another."`,
         awkwardness: 0,
         memory: "She spoke as one treasurer to another.",
       },
@@ -50,7 +50,7 @@ const wedding_bill = Remark {
       mark: :down,
       if_meant: Intent {
         hint: "Hedda has noticed the darn in his cuff, and is being kind.",
-        answer: `"One doesn't SAY that they're poor. That is the whole art of it."`,
+        explanation: `"One doesn't SAY that they're poor. That is the whole art of it."`,
         awkwardness: 1,
         memory: "She had seen the captain's cuffs, and felt sorry for him.",
       },
@@ -64,7 +64,7 @@ const wedding_bill = Remark {
       mark: :wide,
       if_meant: Intent {
         hint: "Hedda has ruled a line down the exact middle of the page.",
-        answer: `"Halves, obviously. Now you have made it sound like haggling."`,
+        explanation: `"Halves, obviously. Now you have made it sound like haggling."`,
         awkwardness: 1,
         memory: "She meant halves.",
       },
@@ -83,7 +83,7 @@ const wedding_bill = Remark {
       mark: :narrow,
       if_meant: Intent {
         hint: "Hedda pats a savings book labeled RUNA, WEDDING OF, in faded ink.",
-        answer: `"We Dorviks. I opened the account on the day that she was born."`,
+        explanation: `"We Dorviks. I opened the account on the day that she was born."`,
         awkwardness: 0,
         memory: "She meant us, out of the savings book.",
       },
@@ -110,7 +110,7 @@ const leaky_ferry = Remark {
       mark: :seen,
       if_meant: Intent {
         hint: "There is a salt line on Pelo's trousers, just below the knee.",
-        answer: `"I stand in it daily." Ioma, who had not been told, puts down her tea.`,
+        explanation: `"I stand in it daily." Ioma, who had not been told, puts down her tea.`,
         awkwardness: 2,
         memory: "He bails it out himself every morning.",
       },
@@ -124,7 +124,7 @@ const leaky_ferry = Remark {
       mark: :heard,
       if_meant: Intent {
         hint: "Pelo unfolds a message from his engineer, and holds it at arm's length.",
-        answer: `"The engineer says so. A captain does not go downstairs."`,
+        explanation: `"The engineer says so. A captain does not go downstairs."`,
         awkwardness: 0,
         memory: "The engineer says so every year.",
       },
@@ -146,7 +146,7 @@ const many_cousins = Remark {
       mark: :seen,
       if_meant: Intent {
         hint: "Pelo rubs his wrist, which is stiff from stamping their tickets.",
-        answer: `"I counted them up the gangway myself. Does she think that I lost some?"`,
+        explanation: `"I counted them up the gangway myself. Does she think that I lost some?"`,
         awkwardness: 1,
         memory: "He had seen them onto the boat himself.",
       },
@@ -161,7 +161,7 @@ const many_cousins = Remark {
       mark: :heard,
       if_meant: Intent {
         hint: "Pelo rocks his hand from side to side, and shows a postcard from an aunt.",
-        answer: `"So Aunt Lele says. She generally guesses low."`,
+        explanation: `"So Aunt Lele says. She generally guesses low."`,
         awkwardness: 0,
         memory: "That is Aunt Lele's figure, and she guesses low.",
       },

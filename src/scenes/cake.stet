@@ -22,7 +22,7 @@ const eaten_cake = Remark {
       mark: :seen,
       if_meant: Intent {
         hint: "Sefi is holding half a ribbon, and is still out of breath from the tug of war.",
-        answer: `"I saw. I only gave him a corner, to start with." Her father turns to look.`,
+        explanation: `"I saw. I only gave him a corner, to start with." Her father turns to look.`,
         awkwardness: 2,
         memory: "She had seen the whole thing, from rather close.",
       },
@@ -41,7 +41,7 @@ const eaten_cake = Remark {
       mark: :heard,
       if_meant: Intent {
         hint: "Sefi has only just come back from the toilets. A cleaner is pointing.",
-        answer: `"The cleaner told me. He did the noises."`,
+        explanation: `"The cleaner told me. He did the noises."`,
         awkwardness: 0,
         memory: "She had missed it herself, but a cleaner acted it out.",
       },
@@ -68,7 +68,7 @@ const owed_cake = Remark {
       mark: :up,
       if_meant: Intent {
         hint: "Osk gets to his feet, which takes a while, and bows.",
-        answer: `"A debtor is always below. Rub it in, why don't you?"`,
+        explanation: `"A debtor is always below. Rub it in, why don't you?"`,
         awkwardness: 1,
         memory: "He spoke as a debtor should, from below.",
       },
@@ -82,7 +82,7 @@ const owed_cake = Remark {
       mark: :level,
       if_meant: Intent {
         hint: "Osk holds out his hand, as he would to settle over a fence.",
-        answer: `"A deal has two sides, and they're the same height."`,
+        explanation: `"A deal has two sides, and they're the same height."`,
         awkwardness: 0,
         memory: "He treated it as business between neighbors.",
       },
@@ -96,7 +96,7 @@ const owed_cake = Remark {
       mark: :down,
       if_meant: Intent {
         hint: "Osk is already feeling in his pocket for a toffee.",
-        answer: `"She's four feet tall. Is this what we're paying you for?"`,
+        explanation: `"She's four feet tall. Is this what we're paying you for?"`,
         awkwardness: 1,
         memory: "He thought that a toffee would cover it.",
       },
@@ -118,7 +118,7 @@ const timid_dog = Remark {
       mark: :up,
       if_meant: Intent {
         hint: "Osk grips his lapels, like counsel before a very short judge.",
-        answer: `"I am throwing myself on the mercy of a child. Yes. Thank you for asking."`,
+        explanation: `"I am throwing myself on the mercy of a child. Yes. Thank you for asking."`,
         awkwardness: 2,
         memory: "He was pleading for mercy.",
       },
@@ -132,7 +132,7 @@ const timid_dog = Remark {
       mark: :level,
       if_meant: Intent {
         hint: "Osk leans over and taps his nose, one conspirator to another.",
-        answer: `"Partners. Tell her there's a bun in it if she drops the case."`,
+        explanation: `"Partners. Tell her there's a bun in it if she drops the case."`,
         awkwardness: 0,
         memory: "He hoped that the girl would come in on the story.",
       },
@@ -146,7 +146,7 @@ const timid_dog = Remark {
       mark: :down,
       if_meant: Intent {
         hint: "Osk wags a finger at her.",
-        answer: `"As to a child who tells tales," says Osk. The dog is sick on his shoe.`,
+        explanation: `"As to a child who tells tales," says Osk. The dog is sick on his shoe.`,
         awkwardness: 1,
         memory: "He meant it to close the matter.",
       },

@@ -22,7 +22,7 @@ const difficult_family = Remark {
       mark: :up,
       if_meant: Intent {
         hint: "Osk has been told that she is ninety. He is eighty, and carries her bag.",
-        answer: `"Above me. It's years since I was anyone's junior, and I'm enjoying it."`,
+        explanation: `"Above me. It's years since I was anyone's junior, and I'm enjoying it."`,
         awkwardness: 0,
         memory: "It did him good to be the younger one for once.",
       },
@@ -36,7 +36,7 @@ const difficult_family = Remark {
       mark: :level,
       if_meant: Intent {
         hint: "Their two walking sticks have fallen into step.",
-        answer: `"At our age? There's nobody left up there. Level, and get on with it."`,
+        explanation: `"At our age? There's nobody left up there. Level, and get on with it."`,
         awkwardness: 1,
         memory: "He said it as one old ruin to another.",
       },
@@ -50,7 +50,7 @@ const difficult_family = Remark {
       mark: :down,
       if_meant: Intent {
         hint: "Osk steers her around a wet patch, clucking as he does to the dog.",
-        answer: `"I was only minding her on the ice," says Osk, and lets go of her arm.`,
+        explanation: `"I was only minding her on the ice," says Osk, and lets go of her arm.`,
         awkwardness: 2,
         memory: "He was shepherding her at the time.",
       },
@@ -64,7 +64,7 @@ const difficult_family = Remark {
       mark: :wide,
       if_meant: Intent {
         hint: "Osk counts heads, gets eight, and seems content with the total.",
-        answer: `"Have you been listening today? The whole lot of us."`,
+        explanation: `"Have you been listening today? The whole lot of us."`,
         awkwardness: 0,
         memory: "He meant all eight of us, and the dog.",
       },
@@ -83,7 +83,7 @@ const difficult_family = Remark {
       mark: :narrow,
       if_meant: Intent {
         hint: "Osk points his stick at Hedda, at Bram and at himself, and shrugs.",
-        answer: `"We Dorviks. It was an apology. Must I make it twice?"`,
+        explanation: `"We Dorviks. It was an apology. Must I make it twice?"`,
         awkwardness: 1,
         memory: "He meant ours, and it was an apology.",
       },

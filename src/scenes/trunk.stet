@@ -22,7 +22,7 @@ const carry_trunk = Remark {
       mark: :up,
       if_meant: Intent {
         hint: "Bram cannot take his eyes off the gold braid on Pelo's cap.",
-        answer: `"He has a SHIP," whispers Bram. "I have eleven goats."`,
+        explanation: `"He has a SHIP," whispers Bram. "I have eleven goats."`,
         awkwardness: 0,
         memory: "He had never met a captain before, and nearly saluted.",
       },
@@ -36,7 +36,7 @@ const carry_trunk = Remark {
       mark: :level,
       if_meant: Intent {
         hint: "Bram winks at Pelo, one father of a wedding to another.",
-        answer: `"Outranks? We're two men with bad backs." He looks a little hurt.`,
+        explanation: `"Outranks? We're two men with bad backs." He looks a little hurt.`,
         awkwardness: 1,
         memory: "He said it as one father to another.",
       },
@@ -50,7 +50,7 @@ const carry_trunk = Remark {
       mark: :down,
       if_meant: Intent {
         hint: "Bram uses the voice with which he gets goats through a gate.",
-        answer: `"On land? A sailor? Well, I..." Bram studies his boots for some time.`,
+        explanation: `"On land? A sailor? Well, I..." Bram studies his boots for some time.`,
         awkwardness: 2,
         memory: "He doubted that a sailor would know how stairs work.",
       },
@@ -64,7 +64,7 @@ const carry_trunk = Remark {
       mark: :wide,
       if_meant: Intent {
         hint: "Bram has taken one end, and left the other pointing at Pelo.",
-        answer: `"Him and me. It has two handles, hasn't it?"`,
+        explanation: `"Him and me. It has two handles, hasn't it?"`,
         awkwardness: 0,
         memory: "He was counting on the captain to take the other end.",
       },
@@ -83,7 +83,7 @@ const carry_trunk = Remark {
       mark: :narrow,
       if_meant: Intent {
         hint: "Bram waves Hedda and Osk toward the other handle.",
-        answer: `"Just us. Look at the state of him, he's green." Hedda hisses at him to hush.`,
+        explanation: `"Just us. Look at the state of him, he's green." Hedda hisses at him to hush.`,
         awkwardness: 1,
         memory: "He meant us to carry it, since guests carry nothing.",
       },
@@ -110,7 +110,7 @@ const packed_ancestor = Remark {
       mark: :seen,
       if_meant: Intent {
         hint: "The key hangs around Pelo's neck, worn bright with use.",
-        answer: `"I dust him every week. One does not discuss it in an airport."`,
+        explanation: `"I dust him every week. One does not discuss it in an airport."`,
         awkwardness: 2,
         memory: "He had packed the old man himself.",
       },
@@ -124,7 +124,7 @@ const packed_ancestor = Remark {
       mark: :heard,
       if_meant: Intent {
         hint: "The lock has rusted into one lump, and is older than Pelo.",
-        answer: `"So my mother says. It may be the good plates."`,
+        explanation: `"So my mother says. It may be the good plates."`,
         awkwardness: 0,
         memory: "Nobody has ever opened it to check.",
       },
@@ -146,7 +146,7 @@ const dropped_trunk = Remark {
       mark: :seen,
       if_meant: Intent {
         hint: "Pelo shows with his hands exactly how it bounced.",
-        answer: `"From my window seat. Twice. I shall see it until I die."`,
+        explanation: `"From my window seat. Twice. I shall see it until I die."`,
         awkwardness: 0,
         memory: "He had watched it bounce from his window seat.",
       },
@@ -160,7 +160,7 @@ const dropped_trunk = Remark {
       mark: :heard,
       if_meant: Intent {
         hint: "Pelo nods toward a talkative woman from his flight.",
-        answer: `"A woman in the queue said so," Pelo admits. Ioma closes her eyes.`,
+        explanation: `"A woman in the queue said so," Pelo admits. Ioma closes her eyes.`,
         awkwardness: 1,
         memory: "He had this from a woman in the passport queue.",
       },

@@ -22,7 +22,7 @@ const island_house = Remark {
       mark: :seen,
       if_meant: Intent {
         hint: "There is blue house paint on the tip of Ioma's stick.",
-        answer: `"I chose it. It is next to mine. That was to have been a surprise."`,
+        explanation: `"I chose it. It is next to mine. That was to have been a surprise."`,
         awkwardness: 1,
         memory: "She had been over every room of it.",
       },
@@ -41,7 +41,7 @@ const island_house = Remark {
       mark: :heard,
       if_meant: Intent {
         hint: "Ioma holds an invisible telephone to her ear, and rolls her eyes.",
-        answer: `"The postmistress says so, and she steams things open very carefully."`,
+        explanation: `"The postmistress says so, and she steams things open very carefully."`,
         awkwardness: 0,
         memory: "She had it from the postmistress.",
       },
@@ -68,7 +68,7 @@ const lost_child = Remark {
       mark: :up,
       if_meant: Intent {
         hint: "Bram looks at her as he used to look at his own mother.",
-        answer: `"She's seen more of them go than I have. Ask her how it's done."`,
+        explanation: `"She's seen more of them go than I have. Ask her how it's done."`,
         awkwardness: 0,
         memory: "He was asking an elder how one bears it.",
       },
@@ -82,7 +82,7 @@ const lost_child = Remark {
       mark: :level,
       if_meant: Intent {
         hint: "Bram moves along the rail to make room, and offers half of his sandwich.",
-        answer: `"Does it matter, just now?" says Bram, and blows his nose.`,
+        explanation: `"Does it matter, just now?" says Bram, and blows his nose.`,
         awkwardness: 1,
         memory: "He said it as one parent to another.",
       },
@@ -96,7 +96,7 @@ const lost_child = Remark {
       mark: :down,
       if_meant: Intent {
         hint: "Bram's jaw is set, as when he finds a fox near the kids.",
-        answer: `"As to a thief," says Bram, and is so ashamed that he has to sit down.`,
+        explanation: `"As to a thief," says Bram, and is so ashamed that he has to sit down.`,
         awkwardness: 2,
         memory: "For a moment he blamed her for it.",
       },
@@ -110,7 +110,7 @@ const lost_child = Remark {
       mark: :wide,
       if_meant: Intent {
         hint: "Bram has noticed that she is holding a photograph of Teo, aged six.",
-        answer: `"Her too. Next door or over the sea, they don't come back the same."`,
+        explanation: `"Her too. Next door or over the sea, they don't come back the same."`,
         awkwardness: 0,
         memory: "He knew that she was losing one too.",
       },
@@ -124,7 +124,7 @@ const lost_child = Remark {
       mark: :narrow,
       if_meant: Intent {
         hint: "Bram looks at Hedda, who has bought Runa's favorite biscuits out of habit.",
-        answer: `"Hedda and me. THEY are gaining one." His voice cracks on it.`,
+        explanation: `"Hedda and me. THEY are gaining one." His voice cracks on it.`,
         awkwardness: 1,
         memory: "He was thinking only of himself and Hedda.",
       },
@@ -146,7 +146,7 @@ const built_cradle = Remark {
       mark: :up,
       if_meant: Intent {
         hint: "Bram shows her a photograph with both hands, like homework.",
-        answer: `"She has raised nine. I should like to know if it will do."`,
+        explanation: `"She has raised nine. I should like to know if it will do."`,
         awkwardness: 0,
         memory: "He was hoping for an expert's approval.",
       },
@@ -160,7 +160,7 @@ const built_cradle = Remark {
       mark: :level,
       if_meant: Intent {
         hint: "Bram nudges her with his elbow, one plotter to another.",
-        answer: `"We want the same thing, she and I. Keep your voice down, Hedda doesn't know."`,
+        explanation: `"We want the same thing, she and I. Keep your voice down, Hedda doesn't know."`,
         awkwardness: 1,
         memory: "He took her for a fellow plotter.",
       },
@@ -174,7 +174,7 @@ const built_cradle = Remark {
       mark: :down,
       if_meant: Intent {
         hint: "Bram folds his arms like a man who has just laid down an ace.",
-        answer: `"Tell her that a cradle beats a house." He hears how that sounds. "Oh dear."`,
+        explanation: `"Tell her that a cradle beats a house." He hears how that sounds. "Oh dear."`,
         awkwardness: 2,
         memory: "He felt that it beat a house.",
       },
