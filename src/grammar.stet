@@ -14,10 +14,16 @@ pub fn Language.other(self) -> Language {
 }
 
 // A question that a language's grammar may force. Clusivity is whether "we" includes the listener.
+//
+// Careful: `Secret.of` draws by a case's position, and by how many cases there are. Reordering
+// them, or adding one, changes every day's meanings.
 pub type Distinction = evidence | rank | clusivity
 
 // One way to settle such a question, named by the word that the player types for it. A rank is
 // the way that the speaker faces the listener.
+//
+// Careful: the order of a distinction's marks settles their numbers in its menu, and which of them
+// is meant on each day.
 pub table Mark | distinction: Distinction {
   seen         | :evidence
   heard        | :evidence

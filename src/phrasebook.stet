@@ -49,6 +49,10 @@ pub table Word  | keldic: Str | oluan: Str {
 
 // What a sentence says in either language, before any distinction is marked. A phrase lists its
 // words in English order, with the noun last.
+//
+// Careful: the order of the rows matters twice. It has to follow the order of the talk, so that a
+// remark comes after any that can lead to it (see `script.line_after`). And `Secret.of` draws by a
+// row's position, so moving a row, or adding one above it, changes its meaning on every day.
 pub table Gist | english: Str | subject: [Word] | verb: Word | object: [Word]
     | is_fact: Bool = true {
   good_soup        | "Your daughter cooks good soup."            | [:your, :daughter]         | :cook     | [:good, :soup]
