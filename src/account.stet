@@ -1,10 +1,10 @@
 // How one family tells the story of the day.
 import ./challenge
 import ./day { Day }
+import ./exchange { Exchange, memories_of }
 import ./grammar { Distinction }
 import ./script
 import ./story { Family }
-import ./turn { Exchange }
 import ./wording
 
 // There's a paragraph for each scene that was played.
@@ -24,10 +24,10 @@ pub fn paragraphs(today: Day, family: Family) -> List<Text> {
 fn sentences(exchange: Exchange, family: Family) -> List<Text> {
   // Questions and challenges are in the speaker's language, so the listeners learn nothing of them.
   claim if family.language == exchange.translation.language {
-    result == day.memories_of(exchange, family)
+    result == memories_of(exchange, family)
   }
 
-  memories = day.memories_of(exchange, family)
+  memories = memories_of(exchange, family)
   if family.language != exchange.said.language { return memories }
   told = memories + exchange.asked.filter_map(gap => grievance(exchange, gap))
   if challenge.surprise(exchange) is none { told } else { told + [memory_of_challenge(exchange)] }

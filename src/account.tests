@@ -1,9 +1,9 @@
 import server/scenarios
+import ./exchange { Answer }
 import ./games { check_against_model, with_game }
 import ./players
 import ./steps { deliver, next_turn }
 import ./story { Person }
-import ./turn { Answer }
 
 // On day 1, Ioma has only heard about the soup.
 test "a mistranslation leaves the families with different stories" {

@@ -1,8 +1,8 @@
 // When a speaker demands to know what the interpreter said, and what each answer costs.
+import ./exchange { Answer, AnswerCost, Exchange, true_marks }
 import ./phrasebook { Gist }
 import ./script
 import ./story { Family }
-import ./turn { Answer, AnswerCost, Exchange, true_marks }
 
 // How a reaction differs from the one that the speaker expected.
 pub type Surprise = too_warm | too_cold

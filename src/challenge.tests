@@ -1,5 +1,6 @@
 import server/scenarios
 import ./day { Day }
+import ./exchange { goodwill_from }
 import ./games { after_each, check_against_model, to_the_doors, transcript, with_game }
 import ./grammar { Mark }
 import ./players { Player }
@@ -102,7 +103,7 @@ test "the listener replies to the correction, and not to the first try" with sce
 fn costs_of(today: Day, answer: Answer, family: Family) -> List<Int> {
   today.exchanges
     .filter(exchange => exchange.answer == answer and exchange.remark().speaker.family == family)
-    .map(exchange => 0 - day.goodwill_from(exchange, family))
+    .map(exchange => 0 - goodwill_from(exchange, family))
 }
 
 test "each family's bluffs get dearer, and its corrections don't" (number: DayNumber) {

@@ -4,11 +4,11 @@ import ./challenge
 import ./comparison
 import ./day { Day }
 import ./ending { Feeling }
+import ./exchange { Exchange, goodwill_from }
 import ./grammar { Mark }
 import ./page
 import ./speech
 import ./story { Family }
-import ./turn { Exchange }
 import ./wording
 
 pub fn show(today: Day) {
@@ -69,7 +69,7 @@ fn describe_origin(exchange: Exchange, mark: Mark) -> Text {
 }
 
 fn describe_effect(exchange: Exchange) -> Text {
-  effect = wording.by_family(family => day.goodwill_from(exchange, family))
+  effect = wording.by_family(family => goodwill_from(exchange, family))
   if challenge.surprise(exchange) is none { return effect }
   "{effect} ({exchange.answer?.past_tense else "unanswered"})"
 }

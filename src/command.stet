@@ -1,7 +1,7 @@
 // The choices at a gap or a challenge, and which of them a typed line stands for.
 import unicode
+import ./exchange { Answer }
 import ./grammar { Distinction, Mark }
-import ./turn { Answer }
 
 pub type Command = supply(Mark) | ask | same | answer(Answer) | help | quit
 

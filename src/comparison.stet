@@ -1,7 +1,7 @@
 // What a translation added to its original, and what it lost.
+import ./exchange { Exchange }
 import ./grammar { Mark, Sentence }
 import ./secret { Secret }
-import ./turn { Exchange }
 
 pub fn lost(exchange: Exchange) -> List<Mark> {
   claim every mark: Mark {

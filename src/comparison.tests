@@ -1,8 +1,8 @@
 import server/scenarios
+import ./exchange { Answer }
 import ./games { MenuNumber, check_against_model, transcript, with_game }
 import ./players { Player }
 import ./secret { DayNumber }
-import ./turn { Answer }
 
 test "a faithful player adds nothing unmeant" (number: DayNumber) {
   (player, expected) = each((Player.pedant, Origin.asked), (Player.mind_reader, Origin.as_meant))

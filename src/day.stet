@@ -1,10 +1,11 @@
 // The conversation so far, and what it has done to each family's goodwill.
 import ./challenge { Challenge, answers_to }
+import ./exchange { Answer, Exchange, goodwill_from }
 import ./grammar { Language, Mark, Sentence }
 import ./script
 import ./secret { DayNumber }
 import ./story { Family, Line }
-import ./turn { Answer, Exchange, Turn, true_intent }
+import ./turn { Turn }
 
 pub type Day { pub readonly number: DayNumber, pub readonly exchanges: List<Exchange> = [] }
   claim every exchange in @exchanges { exchange.day == @number }
@@ -119,68 +120,4 @@ pub fn Day.answer(edit self, answer: Answer) -> Exchange {
 
 pub fn Day.goodwill(self, family: Family) -> Int {
   @exchanges.sum(exchange => goodwill_from(exchange, family))
-}
-
-// What the script charges for the questions that were asked, given what was really meant.
-spec fn scripted_cost(exchange: Exchange) -> Int {
-  exchange.asked.sum(gap => true_intent(exchange.day, exchange.said.gist, gap)?.awkwardness else 0)
-}
-
-// The listeners are moved by the translation that stands. The speakers are moved by the questions
-// they were asked, and by the answer to their challenge.
-pub fn goodwill_from(exchange: Exchange, family: Family) -> Int {
-  claim never panics
-  claim terminates
-  claim -4 - exchange.answer_cost <= result <= 4
-  claim result
-    == if family == exchange.remark().listener.family {
-      script.scripted_warmth(exchange.translation)
-    } else {
-      0 - scripted_cost(exchange) - exchange.answer_cost
-    }
-
-  // Only a question or an answer costs the speakers anything, and the player never gains by either.
-  claim if family == exchange.remark().speaker.family {
-    -2 * exchange.asked.size <= result + exchange.answer_cost <= 0
-  }
-
-  if family.language == exchange.translation.language {
-    return script.warmth_of(exchange.translation)
-  }
-
-  0 - cost_of_questions(exchange) - exchange.answer_cost
-}
-
-fn cost_of_questions(exchange: Exchange) -> Int {
-  claim result == scripted_cost(exchange)
-  claim 0 <= result <= 2 * exchange.asked.size
-
-  exchange.asked.sum(gap => exchange.intent(gap).awkwardness)
-}
-
-// The listeners remember the translation, and the speakers what they said and meant.
-pub fn memories_of(exchange: Exchange, family: Family) -> List<Text> {
-  claim never panics
-  claim terminates
-
-  if family.language == exchange.translation.language {
-    return memories_of_hearing(exchange.translation)
-  }
-
-  [exchange.line.memory] + exchange.said.gaps().map(gap => exchange.intent(gap).memory)
-}
-
-fn memories_of_hearing(translation: Sentence) -> List<Text> {
-  proved require script.is_translation(translation)
-
-  script.responses_to(translation).map(response => response.memory)
-}
-
-// The two exchanges may differ in their originals, in what was meant or asked, in what was first
-// delivered and in how a challenge was answered.
-pub proof fn only_the_translation_reaches_listeners(a: Exchange, b: Exchange, listeners: Family) {
-  require a.translation == b.translation and listeners.language == a.translation.language
-
-  claim goodwill_from(a, listeners) == goodwill_from(b, listeners)
-  claim memories_of(a, listeners) == memories_of(b, listeners)
 }

@@ -4,9 +4,10 @@ import ./briefing
 import ./challenge { Challenge }
 import ./command { Prompt }
 import ./day { Day }
+import ./exchange { Answer }
 import ./keyboard { read_choice }
 import ./screen
-import ./turn { Answer, Turn }
+import ./turn { Turn }
 
 // Plays the day as far as it gets. If the input fails, the day keeps what was delivered before
 // that.

@@ -1,10 +1,11 @@
 // Players that tests can send through a day.
 import ./day { Day }
+import ./exchange { Answer }
 import ./grammar { Distinction, Mark, Sentence }
 import ./secret { DayNumber, Secret }
 import ./steps { deliver, translations }
 import ./story { Line }
-import ./turn { Answer, Turn }
+import ./turn { Turn }
 
 // A mind reader supplies what was meant, a flatterer what pleases most, and a wrecker what pleases
 // least. A pedant asks every time, and a dozer takes the first choice. A matchmaker is faithful,

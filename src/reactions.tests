@@ -1,6 +1,7 @@
 // Listeners react to the translation that stands, and to nothing else.
 import server/scenarios
-import ./day { Day, goodwill_from, memories_of }
+import ./day { Day }
+import ./exchange { goodwill_from, memories_of }
 import ./games { after_each, check_against_model, transcript, with_game }
 import ./players { Player }
 import ./script { scenes }

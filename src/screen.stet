@@ -3,12 +3,13 @@ import ./challenge { Challenge }
 import ./command { Command, Prompt }
 import ./day { Day }
 import ./demands
+import ./exchange { Answer, Exchange }
 import ./grammar { Distinction, Mark, Sentence }
 import ./page
 import ./script
 import ./speech
 import ./story { Awkwardness, Intent, Line }
-import ./turn { Answer, Exchange, Turn }
+import ./turn { Turn }
 import ./wording
 
 pub fn show_scene_opened_by(line: Line) {

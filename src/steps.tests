@@ -1,10 +1,11 @@
 // Lets a test take single steps of play, without the terminal.
 import ./day { Day }
+import ./exchange { Exchange }
 import ./grammar { Draft, Mark, Sentence }
 import ./script
 import ./secret { DayNumber }
 import ./story { Line }
-import ./turn { Exchange, Turn }
+import ./turn { Turn }
 
 // A line with two gaps, for a rank and a "we".
 pub const long_wait = Line { gist: :long_wait, marks: [:seen], memory: "" }

@@ -1,6 +1,6 @@
-// The interpreting of one remark: the player fills its gaps, and then it's delivered.
-import ./grammar { Distinction, Draft, Mark, Sentence }
-import ./phrasebook { Gist }
+// The filling of one remark's gaps, until it's ready to be delivered.
+import ./exchange { Exchange, true_intent }
+import ./grammar { Distinction, Draft, Mark }
 import ./script
 import ./secret { DayNumber, Secret }
 import ./story { Intent, Line, Remark }
@@ -26,17 +26,6 @@ pub fn Turn.new(day: DayNumber, line: Line) -> Turn {
 }
 
 pub fn Turn.remark(self) -> Remark { script.remark_for(@line.gist) }
-
-// What the script has for the mark that the speaker really meant.
-pub spec fn true_intent(day: DayNumber, gist: Gist, gap: Distinction) -> Intent? {
-  meant = Secret.of(day, gist, gap).mark
-  script.remark_for(gist).readings.first_where(reading => reading.mark == meant)?.if_meant
-}
-
-// What the speaker really meant by each gap.
-pub spec fn true_marks(day: DayNumber, said: Sentence) -> [Mark] {
-  said.gaps().map(gap => Secret.of(day, said.gist, gap).mark)
-}
 
 pub fn Turn.hint(self, gap: Distinction) -> Text? {
   proved require @draft.next_gap() == gap
@@ -90,87 +79,10 @@ pub fn Turn.ask(edit self, gap: Distinction) -> Intent {
   @remark().reading(meant).if_meant
 }
 
-// What the player may say to a speaker's challenge.
-pub table Answer | past_tense: Str {
-  correct        | "corrected"
-  bluff          | "bluffed"
-  persuade       | "persuaded"
-}
-
-// What an answer takes from the goodwill of the speaker's family. No remark is made twice in a day,
-// which limits how dear a bluff can get.
-pub type AnswerCost = Int where 0 <= it <= Gist.all.size
-
-// A remark that has been delivered.
-pub type Exchange {
-  pub readonly day: DayNumber,
-  pub readonly line: Line,
-  pub readonly said: Sentence,
-  pub readonly first: Sentence,        // as it was first delivered
-  pub readonly translation: Sentence,  // as it stands, after any correction
-  pub readonly asked: List<Distinction>,
-  pub readonly answer: Answer? = none,
-  pub readonly answer_cost: AnswerCost = 0,
-}
-  claim @said.gist == @line.gist and @said.marks == @line.marks
-  claim @said.language == script.speakers_language(@line.gist)
-  claim @translation.gist == @said.gist and @translation.language != @said.language
-  claim every gap in @asked {
-    @translation.marks.has(Secret.of(@day, @line.gist, gap).mark)
-  }
-  claim every gap in @asked { @first.marks.has(Secret.of(@day, @line.gist, gap).mark) }
-  // A question is about a real gap, and can't be charged for twice.
-  claim every gap in @asked { @said.gaps().has(gap) and @asked.count_of(gap) == 1 }
-  claim @asked.size <= @translation.marks.size
-  // Only a correction changes a translation, and it leaves every mark as it was meant.
-  claim @first.gist == @translation.gist and @first.language == @translation.language
-  claim @translation.marks
-    == if @answer == :correct { true_marks(@day, @said) } else { @first.marks }
-  claim if @answer is none { @answer_cost == 0 }
-
 pub fn Turn.finish(self) -> Exchange {
   proved require @draft.next_gap() is none
   claim result.translation.marks == @draft.marks and result.asked == @asked
   claim result.day == @day and result.line == @line and result.answer is none
 
-  translation = @draft.finish()
-  Exchange {
-    day: @day,
-    line: @line,
-    said: @draft.original,
-    first: translation,
-    translation: translation,
-    asked: @asked,
-  }
-}
-
-pub fn Exchange.answered(self, answer: Answer, cost: AnswerCost) -> Exchange {
-  claim result.answer == answer and result.answer_cost == cost
-  claim result.first == @first and result.asked == @asked
-  claim result.day == @day and result.line == @line and result.said == @said
-
-  translation = if answer == :correct { @faithful() } else { @first }
-  Exchange { ..self, translation: translation, answer, answer_cost: cost }
-}
-
-pub fn Exchange.remark(self) -> Remark { script.remark_for(@translation.gist) }
-
-pub fn Exchange.meant(self, gap: Distinction) -> Mark { Secret.of(@day, @line.gist, gap).mark }
-
-// The translation with every mark as the speaker meant it.
-pub fn Exchange.faithful(self) -> Sentence {
-  claim never panics
-  claim result.language == @translation.language and result.gist == @translation.gist
-  claim result.marks == true_marks(@day, @said)
-
-  Sentence.of(@translation.language, @translation.gist, @said.gaps().map(gap => @meant(gap)))
-    else panic("a speaker means one mark for each gap")
-}
-
-pub fn Exchange.intent(self, gap: Distinction) -> Intent {
-  proved require @said.gaps().has(gap)
-  claim never panics
-  claim result == true_intent(@day, @line.gist, gap)
-
-  @remark().reading(@meant(gap)).if_meant
+  Exchange(@day, @line, @draft, @asked)
 }
