@@ -28,7 +28,7 @@ fn sentences(exchange: Exchange, family: Family) -> List<Text> {
   }
 
   memories = memories_of(exchange, family)
-  if family.language != exchange.said.language { return memories }
+  if not exchange.is_spoken_by(family) { return memories }
   told = memories + exchange.asked.filter_map(gap => grievance(exchange, gap))
   if challenge.surprise(exchange) is none { told } else { told + [memory_of_challenge(exchange)] }
 }

@@ -98,9 +98,7 @@ pub fn Challenge.of(exchange: Exchange, earlier: [Exchange]) -> Challenge? {
 }
 
 fn times_given(exchanges: [Exchange], answer: Answer, family: Family) -> Int {
-  exchanges.count(
-    exchange => exchange.answer == answer and exchange.said.language == family.language
-  )
+  exchanges.count(exchange => exchange.answer == answer and exchange.is_spoken_by(family))
 }
 
 pub fn Challenge.cost(self, answer: Answer) -> AnswerCost {

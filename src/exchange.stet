@@ -80,6 +80,13 @@ pub fn Exchange.answered(self, answer: Answer, cost: AnswerCost) -> Exchange {
 
 pub fn Exchange.remark(self) -> Remark { script.remark_for(@translation.gist) }
 
+// Whether the family is the speaker's. If it isn't, it's the listener's.
+pub fn Exchange.is_spoken_by(self, family: Family) -> Bool {
+  claim result == (family == @remark().speaker.family)
+
+  family.language == @said.language
+}
+
 pub fn Exchange.meant(self, gap: Distinction) -> Mark { Secret.of(@day, @line.gist, gap).mark }
 
 // The translation with every mark as the speaker meant it.
@@ -123,9 +130,7 @@ pub fn goodwill_from(exchange: Exchange, family: Family) -> Int {
     -2 * exchange.asked.size <= result + exchange.answer_cost <= 0
   }
 
-  if family.language == exchange.translation.language {
-    return script.warmth_of(exchange.translation)
-  }
+  if not exchange.is_spoken_by(family) { return script.warmth_of(exchange.translation) }
 
   0 - cost_of_questions(exchange) - exchange.answer_cost
 }
@@ -142,9 +147,7 @@ pub fn memories_of(exchange: Exchange, family: Family) -> List<Text> {
   claim never panics
   claim terminates
 
-  if family.language == exchange.translation.language {
-    return memories_of_hearing(exchange.translation)
-  }
+  if not exchange.is_spoken_by(family) { return memories_of_hearing(exchange.translation) }
 
   [exchange.line.memory] + exchange.said.gaps().map(gap => exchange.intent(gap).memory)
 }
