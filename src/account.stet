@@ -1,5 +1,4 @@
 // How one family tells the story of the day.
-import ./challenge
 import ./day { Day }
 import ./exchange { Exchange, memories_of }
 import ./grammar { Distinction }
@@ -30,7 +29,7 @@ fn sentences(exchange: Exchange, family: Family) -> List<Text> {
   memories = memories_of(exchange, family)
   if not exchange.is_spoken_by(family) { return memories }
   told = memories + exchange.asked.filter_map(gap => grievance(exchange, gap))
-  if challenge.surprise(exchange) is none { told } else { told + [memory_of_challenge(exchange)] }
+  if memory_of_challenge(exchange) is some(memory) { told + [memory] } else { told }
 }
 
 fn grievance(exchange: Exchange, gap: Distinction) -> Text? {
@@ -44,12 +43,15 @@ fn grievance(exchange: Exchange, gap: Distinction) -> Text? {
   }
 }
 
-fn memory_of_challenge(exchange: Exchange) -> Text {
+fn memory_of_challenge(exchange: Exchange) -> Text? {
   speaker = exchange.remark().speaker.title
-  match exchange.answer {
-    some(:correct) => "{speaker} caught the interpreter out, and had it said again properly."
-    some(:bluff) => "{speaker} challenged the interpreter, who denied everything rather quickly."
-    some(:persuade) => "The interpreter owned up to improving on it, and {speaker} took the credit."
-    none => "{speaker} demanded to know what had been said, and the interpreter fled."
+  match exchange.outcome() {
+    :unchallenged => none
+    :unanswered => "{speaker} demanded to know what had been said, and the interpreter fled."
+    :answered(:correct) => "{speaker} caught the interpreter out, and had it said again properly."
+    :answered(:bluff) =>
+      "{speaker} challenged the interpreter, who denied everything rather quickly."
+    :answered(:persuade) =>
+      "The interpreter owned up to improving on it, and {speaker} took the credit."
   }
 }

@@ -1,32 +1,8 @@
-// When a speaker demands to know what the interpreter said, and what each answer costs.
-import ./exchange { Answer, AnswerCost, Exchange, true_marks }
+// A speaker's demand to know what the interpreter said, and what each answer to it costs.
+import ./exchange { Answer, AnswerCost, Exchange, Surprise, excess_warmth }
 import ./phrasebook { Gist }
 import ./script
 import ./story { Family }
-
-// How a reaction differs from the one that the speaker expected.
-pub type Surprise = too_warm | too_cold
-
-// The warmth of the marks that were first heard, less that of those that were meant.
-spec fn excess_warmth(exchange: Exchange) -> Int {
-  gist = exchange.said.gist
-  meant = true_marks(exchange.day, exchange.said)
-  exchange.first.marks.sum(mark => script.scripted_response(gist, mark)?.warmth else 0)
-    - meant.sum(mark => script.scripted_response(gist, mark)?.warmth else 0)
-}
-
-// Returns none if the speaker sees nothing to challenge in the listeners' faces.
-pub fn surprise(exchange: Exchange) -> Surprise? {
-  claim never panics
-  claim (result == :too_warm) == (excess_warmth(exchange) >= 2)
-  claim (result == :too_cold) == (excess_warmth(exchange) <= -2)
-
-  // A faithful interpreter is never accused.
-  claim if exchange.first.marks == true_marks(exchange.day, exchange.said) { result is none }
-
-  excess = script.warmth_of(exchange.first) - script.warmth_of(exchange.faithful())
-  if excess >= 2 { :too_warm } else if excess <= -2 { :too_cold } else { none }
-}
 
 // What a speaker's demand says of the listeners' reaction.
 pub type Tenor = pleased | offended | expected_worse | expected_better
@@ -58,9 +34,9 @@ pub spec fn answers_to(family: Family, answer: Answer, exchanges: [Exchange]) ->
 // day so far.
 pub fn Challenge.of(exchange: Exchange, earlier: [Exchange]) -> Challenge? {
   proved require earlier.size < Gist.all.size
-  claim (result is not none) == (exchange.answer is none and surprise(exchange) is not none)
+  claim (result is not none) == (exchange.answer is none and exchange.surprise() is not none)
   claim if result is some(open) {
-    open.exchange == exchange and open.surprise == surprise(exchange)
+    open.exchange == exchange and open.surprise == exchange.surprise()
   }
 
   // The demand is never at odds with the reaction that the player has just been shown.
@@ -86,7 +62,7 @@ pub fn Challenge.of(exchange: Exchange, earlier: [Exchange]) -> Challenge? {
   }
 
   if exchange.answer is not none { return none }
-  reaction = try surprise(exchange)
+  reaction = try exchange.surprise()
   family = exchange.remark().speaker.family
   Challenge {
     exchange,

@@ -10,7 +10,9 @@ import ./story { Line }
 
 // When a speaker challenges.
 
-fn surprise_on_day_7(line: Line, marks: [Mark]) -> Surprise? { surprise(translate(7, line, marks)) }
+fn surprise_on_day_7(line: Line, marks: [Mark]) -> Surprise? {
+  translate(7, line, marks).surprise()
+}
 
 test "a reaction is challenged once it's 2 from the meant one, either way" {
   // Hedda means this level (0) and narrow (-1).

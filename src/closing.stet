@@ -1,6 +1,5 @@
 // What's printed after the day has ended.
 import ./account
-import ./challenge
 import ./comparison
 import ./day { Day }
 import ./ending { Feeling }
@@ -70,8 +69,11 @@ fn describe_origin(exchange: Exchange, mark: Mark) -> Text {
 
 fn describe_effect(exchange: Exchange) -> Text {
   effect = wording.by_family(family => goodwill_from(exchange, family))
-  if challenge.surprise(exchange) is none { return effect }
-  "{effect} ({exchange.answer?.past_tense else "unanswered"})"
+  match exchange.outcome() {
+    :unchallenged => effect
+    :unanswered => "{effect} (unanswered)"
+    :answered(answer) => "{effect} ({answer.past_tense})"
+  }
 }
 
 fn show_totals(today: Day) {

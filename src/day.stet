@@ -18,14 +18,14 @@ pub type Day { pub readonly number: DayNumber, pub readonly exchanges: List<Exch
   claim if @exchanges.last() is some(last) { @exchanges.size <= Int(last.line.gist) + 1 }
   // Only a challenge is answered, and the talk never goes on past one that hasn't been.
   claim every exchange in @exchanges {
-    if exchange.answer is not none { challenge.surprise(exchange) is not none }
+    if exchange.answer is not none { exchange.surprise() is not none }
   }
   claim every at in 1..@exchanges.size {
-    if challenge.surprise(@exchanges[at - 1]) is not none { @exchanges[at - 1].answer is not none }
+    if @exchanges[at - 1].surprise() is not none { @exchanges[at - 1].answer is not none }
   }
   // A family is only persuaded after a reaction that was too warm, and never twice.
   claim every exchange in @exchanges {
-    if exchange.answer == :persuade { challenge.surprise(exchange) == :too_warm }
+    if exchange.answer == :persuade { exchange.surprise() == :too_warm }
   }
   claim every family: Family { answers_to(family, :persuade, @exchanges) <= 1 }
   claim every at, exchange in @exchanges {

@@ -35,7 +35,7 @@ pub type Exchange {
   pub readonly first: Sentence,        // as it was first delivered
   pub readonly translation: Sentence,  // as it stands, after any correction
   pub readonly asked: List<Distinction>,
-  pub readonly answer: Answer? = none,
+  pub readonly answer: Answer? = none,  // `outcome` says why there is none
   pub readonly answer_cost: AnswerCost = 0,
 }
   claim @said.gist == @line.gist and @said.marks == @line.marks
@@ -105,6 +105,38 @@ pub fn Exchange.intent(self, gap: Distinction) -> Intent {
   claim result == true_intent(@day, @line.gist, gap)
 
   @remark().reading(@meant(gap)).if_meant
+}
+
+// How a reaction differs from the one that the speaker expected.
+pub type Surprise = too_warm | too_cold
+
+// The warmth of the marks that were first heard, less that of those that were meant.
+pub spec fn excess_warmth(exchange: Exchange) -> Int {
+  gist = exchange.said.gist
+  meant = true_marks(exchange.day, exchange.said)
+  exchange.first.marks.sum(mark => script.scripted_response(gist, mark)?.warmth else 0)
+    - meant.sum(mark => script.scripted_response(gist, mark)?.warmth else 0)
+}
+
+// Returns none if the speaker sees nothing to challenge in the listeners' faces.
+pub fn Exchange.surprise(self) -> Surprise? {
+  claim never panics
+  claim (result == :too_warm) == (excess_warmth(self) >= 2)
+  claim (result == :too_cold) == (excess_warmth(self) <= -2)
+
+  // A faithful interpreter is never accused.
+  claim if @first.marks == true_marks(@day, @said) { result is none }
+
+  excess = script.warmth_of(@first) - script.warmth_of(@faithful())
+  if excess >= 2 { :too_warm } else if excess <= -2 { :too_cold } else { none }
+}
+
+// Whether the speaker challenged a translation, and what the player said to that.
+pub type Outcome = unchallenged | unanswered | answered(Answer)
+
+pub fn Exchange.outcome(self) -> Outcome {
+  if @answer is some(answer) { return :answered(answer) }
+  if @surprise() is none { :unchallenged } else { :unanswered }
 }
 
 // What the script charges for the questions that were asked, given what was really meant.
