@@ -5,7 +5,12 @@ import ./script
 import ./story { Family }
 
 // What a speaker's demand says of the listeners' reaction.
-pub type Tenor = pleased | offended | expected_worse | expected_better
+pub table Tenor   | surprise: Surprise {
+  pleased         | :too_warm
+  offended        | :too_cold
+  expected_worse  | :too_warm
+  expected_better | :too_cold
+}
 
 fn Tenor.of(surprise: Surprise, warmth: Int) -> Tenor {
   match surprise {
@@ -15,13 +20,7 @@ fn Tenor.of(surprise: Surprise, warmth: Int) -> Tenor {
 }
 
 // A challenge that's waiting for its answer.
-pub data Challenge {
-  exchange: Exchange,
-  surprise: Surprise,
-  tenor: Tenor,
-  bluff_cost: AnswerCost,
-  can_persuade: Bool,
-}
+pub data Challenge { exchange: Exchange, tenor: Tenor, bluff_cost: AnswerCost, can_persuade: Bool }
 
 // How many times that answer was given to a speaker from the family.
 pub spec fn answers_to(family: Family, answer: Answer, exchanges: [Exchange]) -> Int {
@@ -36,19 +35,16 @@ pub fn Challenge.of(exchange: Exchange, earlier: [Exchange]) -> Challenge? {
   proved require earlier.size < Gist.all.size
   claim (result is not none) == (exchange.answer is none and exchange.surprise() is not none)
   claim if result is some(open) {
-    open.exchange == exchange and open.surprise == exchange.surprise()
+    open.exchange == exchange and open.tenor.surprise == exchange.surprise()
   }
 
-  // The demand is never at odds with the reaction that the player has just been shown.
+  // The demand goes the way of the surprise, and is never at odds with the reaction that the player
+  // has just been shown. It's only noncommittal where it has to be.
   spec warmth = script.scripted_warmth(exchange.translation)
-  claim if result?.tenor == :pleased { warmth > 0 }
-  claim if result?.tenor == :offended { warmth < 0 }
-
-  // It goes the way of the surprise, and is only noncommittal where it has to be.
   claim if result is some(open) {
     match open.tenor {
-      :pleased => excess_warmth(exchange) > 0
-      :offended => excess_warmth(exchange) < 0
+      :pleased => excess_warmth(exchange) > 0 and warmth > 0
+      :offended => excess_warmth(exchange) < 0 and warmth < 0
       :expected_worse => excess_warmth(exchange) > 0 and warmth <= 0
       :expected_better => excess_warmth(exchange) < 0 and warmth >= 0
     }
@@ -66,7 +62,6 @@ pub fn Challenge.of(exchange: Exchange, earlier: [Exchange]) -> Challenge? {
   family = exchange.remark().speaker.family
   Challenge {
     exchange,
-    surprise: reaction,
     tenor: Tenor.of(reaction, script.warmth_of(exchange.first)),
     bluff_cost: 1 + times_given(earlier, :bluff, family),
     can_persuade: reaction == :too_warm and times_given(earlier, :persuade, family) == 0,

@@ -31,7 +31,6 @@ pub fn added(exchange: Exchange) -> List<Mark> {
   }
 
   // Nothing that the interpreter filled in may pass for the speaker's own words.
-  claim every mark in exchange.translation.marks { result.has(mark) }
   claim result == exchange.translation.marks and result.size <= 2
 
   marks_only_in(exchange.translation, exchange.said)

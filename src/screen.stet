@@ -102,7 +102,7 @@ pub fn show_challenge(today: Day, open: Challenge, prompt: Prompt) {
   speaker = exchange.remark().speaker
   page.paragraph(demands.words(speaker, open.tenor))
 
-  fault = if open.surprise == :too_warm { "warm" } else { "cold" }
+  fault = if open.tenor.surprise == :too_warm { "warm" } else { "cold" }
   earned = wording.signed(script.warmth_of(exchange.first))
   expected = wording.signed(script.warmth_of(exchange.faithful()))
   page.item(
