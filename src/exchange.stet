@@ -75,7 +75,7 @@ pub fn Exchange.answered(self, answer: Answer, cost: AnswerCost) -> Exchange {
   claim result.day == @day and result.line == @line and result.said == @said
 
   translation = if answer == :correct { @faithful() } else { @first }
-  Exchange { ..self, translation: translation, answer, answer_cost: cost }
+  Exchange { ..self, translation, answer, answer_cost: cost }
 }
 
 pub fn Exchange.remark(self) -> Remark { script.remark_for(@translation.gist) }
@@ -149,7 +149,6 @@ spec fn scripted_cost(exchange: Exchange) -> Int {
 pub fn goodwill_from(exchange: Exchange, family: Family) -> Int {
   claim never panics
   claim terminates
-  claim -4 - exchange.answer_cost <= result <= 4
   claim result
     == if family == exchange.remark().listener.family {
       script.scripted_warmth(exchange.translation)
@@ -157,7 +156,11 @@ pub fn goodwill_from(exchange: Exchange, family: Family) -> Int {
       0 - scripted_cost(exchange) - exchange.answer_cost
     }
 
-  // Only a question or an answer costs the speakers anything, and the player never gains by either.
+  // `Day.goodwill` needs this range, to prove that its sum can't overflow.
+  claim -4 - exchange.answer_cost <= result <= 4
+
+  // No proof needs this one. It's a rule of the game, which has to hold however the script's prices
+  // change: a question costs the speakers 0 to 2, so the player never gains by asking.
   claim if family == exchange.remark().speaker.family {
     -2 * exchange.asked.size <= result + exchange.answer_cost <= 0
   }
