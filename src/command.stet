@@ -2,6 +2,7 @@
 import unicode
 import ./exchange { Answer }
 import ./grammar { Distinction, Mark }
+import ./wording
 
 pub type Command = supply(Mark) | ask | same | answer(Answer) | help | quit
 
@@ -26,7 +27,7 @@ pub fn unnumbered(prompt: Prompt) -> List<Command> {
 
 pub fn Command.keyword(self) -> Str {
   match self {
-    :supply(mark) => mark.name
+    :supply(mark) => wording.keyword(mark)
     :ask => "ask"
     :same => "same"
     :answer(answer) => answer.name
@@ -45,7 +46,8 @@ pub fn parse(typed: [u8], prompt: Prompt) -> Command? {
   // Each choice is picked by its word or its number, and by nothing else.
   claim if prompt is :gap(gap, _) {
     every at, mark in gap.marks() {
-      (result == :supply(mark)) == (reads_as(typed, mark.name) or reads_as(typed, "{at + 1}"))
+      (result == :supply(mark))
+        == (reads_as(typed, wording.keyword(mark)) or reads_as(typed, "{at + 1}"))
     }
   }
 

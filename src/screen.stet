@@ -56,7 +56,7 @@ pub fn show_gap(turn: Turn, prompt: Prompt, reusable: List<Mark>?) {
   }
 
   if reusable is some(marks) {
-    words = marks.map(mark => mark.name).join(", ")
+    words = marks.map(mark => wording.keyword(mark)).join(", ")
     show_choice(prompt, :same, "as last time: {words}")
   }
 }

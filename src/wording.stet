@@ -2,7 +2,19 @@
 import ./grammar { Distinction, Mark }
 import ./story { Family }
 
-pub fn quoted(mark: Mark) -> Text { "\"{mark.name}\"" }
+// The word that the player types for a mark. These are the marks' names, but with `mark.name` in
+// their place, the proof of `command.parse` needs a long and unsteady search.
+pub table keyword(mark: Mark) -> Str {
+  :seen   => "seen"
+  :heard  => "heard"
+  :up     => "up"
+  :level  => "level"
+  :down   => "down"
+  :wide   => "wide"
+  :narrow => "narrow"
+}
+
+pub fn quoted(mark: Mark) -> Text { "\"{keyword(mark)}\"" }
 
 pub table meaning(mark: Mark) -> Str {
   :seen   => "seen first-hand"
