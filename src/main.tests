@@ -113,3 +113,15 @@ test "a short game is printed exactly as it was recorded" with scenarios {
     expect transcript(7, "seen bluff ask") == first_scene_of_day_7.utf8()
   })
 }
+
+const readme: [u8] = embed "../README.md"
+
+test "the example in README.md is how day 1 opens" with scenarios {
+  text = readme.utf8() else panic("README.md isn't text")
+  from_remark = text.cut_text("\n    Ioma says").1 else panic("no example")
+  example = "Ioma says" + from_remark.cut_text("\n\nType a word").0.replace("\n    ", "\n")
+  (before, some(after)) = example.cut_text("\nheard\n") else panic("nothing is typed")
+  with_game(() => {
+    expect transcript(1, "heard").contains("{before}\n{after}\n")
+  })
+}
