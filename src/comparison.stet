@@ -3,14 +3,14 @@ import ./exchange { Exchange }
 import ./grammar { Mark, Sentence }
 import ./secret { Secret }
 
+// A mark is listed once if it's in this sentence and not in the other.
+spec fn times_due(mark: Mark, sentence: Sentence, other: Sentence) -> Int {
+  if sentence.marks.has(mark) and not other.marks.has(mark) { 1 } else { 0 }
+}
+
 pub fn lost(exchange: Exchange) -> List<Mark> {
   claim every mark: Mark {
-    result.count(listed => listed == mark)
-      == if exchange.said.marks.has(mark) and not exchange.translation.marks.has(mark) {
-        1
-      } else {
-        0
-      }
+    result.count(listed => listed == mark) == times_due(mark, exchange.said, exchange.translation)
   }
 
   // The languages share no distinction, so nothing that the speaker marked may go unreported.
@@ -22,12 +22,7 @@ pub fn lost(exchange: Exchange) -> List<Mark> {
 
 pub fn added(exchange: Exchange) -> List<Mark> {
   claim every mark: Mark {
-    result.count(listed => listed == mark)
-      == if exchange.translation.marks.has(mark) and not exchange.said.marks.has(mark) {
-        1
-      } else {
-        0
-      }
+    result.count(listed => listed == mark) == times_due(mark, exchange.translation, exchange.said)
   }
 
   // Nothing that the interpreter filled in may pass for the speaker's own words.

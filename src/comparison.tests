@@ -1,6 +1,6 @@
 import server/scenarios
 import ./exchange { Answer }
-import ./games { MenuNumber, check_against_model, transcript, with_game }
+import ./games { MenuNumber, transcript, with_game }
 import ./players { Player }
 import ./secret { DayNumber }
 

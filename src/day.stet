@@ -1,7 +1,7 @@
 // The conversation so far, and what it has done to each family's goodwill.
 import ./challenge { Challenge, answers_to }
 import ./exchange { Answer, Exchange, goodwill_from }
-import ./grammar { Language, Mark, Sentence }
+import ./grammar { Language, Mark }
 import ./script
 import ./secret { DayNumber }
 import ./story { Family, Line }

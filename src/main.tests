@@ -1,12 +1,9 @@
 // The command line, and whole games against the model and a recording.
 import random
-import server/scenarios { becomes_true, run_command, start_command }
+import server/scenarios { run_command }
 import ./challenge { Tenor }
 import ./demands
-import ./games {
-  MenuNumber, after_each, check_against_model, transcript, transcript_of_bytes, typed_for,
-  with_game,
-}
+import ./games { MenuNumber, check_against_model, transcript, with_game }
 import ./script
 import ./story { Person }
 

@@ -1,5 +1,4 @@
 import ./steps { translations }
-import ./story { Person }
 
 // Every line that some choice of translations leads to.
 fn reachable_lines() -> List<Line> {
