@@ -47,25 +47,26 @@ pub fn show_gap(turn: Turn, prompt: Prompt, reusable: List<Mark>?) {
   speaker = turn.remark().speaker.title
   page.paragraph("{turn.draft.original.language.other().title} must say {wording.question(gap)}.")
   page.item("", turn.hint(gap) else "{speaker}'s manner gives nothing away.")
-  for choice in command.menu(prompt) {
-    if choice is :supply(mark) {
-      show_choice(prompt, choice, wording.meaning(mark))
-    } else {
-      show_choice(prompt, choice, "ask {speaker}, and risk an awkward moment")
-    }
-  }
+  for_each_numbered(prompt, (label, choice) => match choice {
+    :supply(mark) => page.item(label, wording.meaning(mark))
+    else => page.item(label, "ask {speaker}, and risk an awkward moment")
+  })
 
   if reusable is some(marks) {
     words = marks.map(mark => wording.keyword(mark)).join(", ")
-    show_choice(prompt, :same, "as last time: {words}")
+    page.item("    {padded_word(prompt, :same)}", "as last time: {words}")
   }
 }
 
-// One row of a menu, with the number that the prompt takes for it, if it has one.
-fn show_choice(prompt: Prompt, choice: Command, description: Str) {
-  number = command.menu(prompt).find(choice).map(at => "{at + 1}") else " "
-  width = if prompt is :gap(_, _) { 8 } else { 10 }
-  page.item("  {number} {choice.keyword().pad_end(width)}", description)
+// Passes on each choice in the prompt's menu, with a label that has its number and its word.
+fn for_each_numbered(prompt: Prompt, show_row: fn(Str, Command)) {
+  for at, choice in command.menu(prompt) {
+    show_row("  {at + 1} {padded_word(prompt, choice)}", choice)
+  }
+}
+
+fn padded_word(prompt: Prompt, choice: Command) -> Text {
+  choice.keyword().pad_end(if prompt is :gap(_, _) { 8 } else { 10 })
 }
 
 pub fn show_prompt(prompt: Prompt) {
@@ -119,9 +120,9 @@ pub fn show_challenge(today: Day, open: Challenge, prompt: Prompt) {
   }
 
   page.paragraph("Goodwill so far: {wording.by_family(family => today.goodwill(family))}.")
-  for choice in command.menu(prompt) {
-    if choice is :answer(answer) { show_choice(prompt, choice, offer(open, answer)) }
-  }
+  for_each_numbered(prompt, (label, choice) => {
+    if choice is :answer(answer) { page.item(label, offer(open, answer)) }
+  })
 }
 
 fn offer(open: Challenge, answer: Answer) -> Text {
