@@ -74,7 +74,7 @@ test "Hedda's reply depends on how she hears of the soup" {
   expect replies == [(:seen, :changed_daughter), (:heard, :long_wait)]
 }
 
-test "a reaction to a we names the kind that was translation" {
+test "a reaction to a we names the kind that was delivered" {
   for reading in Gist.all.flat_map(gist => remark_for(gist).readings) {
     expect reading.if_delivered.reaction.contains(`the wide "we"`) == (reading.mark == :wide)
     expect reading.if_delivered.reaction.contains(`the narrow "we"`) == (reading.mark == :narrow)
